@@ -1,0 +1,92 @@
+// A summer as the player has seen it. Nothing here knows the order of the deck.
+import ./almanac { Almanac, Event, Occasion, days_in_summer }
+import ./garden { Garden, grow, hearts_per_crop }
+import ./weather { Card, Choice, Day, is_refusal, rain_on, rainfall }
+
+pub type Stage = face_down | turned(Card) | over(last_rain: Int)
+pub type Outcome = upcoming | happy | spoiled
+
+pub data Summer { almanac: Almanac, diary: List<Day> = [], stage: Stage = :face_down }
+
+pub fn Summer.has_days_left(self) -> Bool { @diary.size < days_in_summer }
+
+// How things would stand after this choice. It's also what the page previews.
+pub fn Summer.after(self, choice: Choice) -> Summer {
+  :turned(card) = @stage else return self
+  Summer { almanac: @almanac, diary: @diary + [Day { card, choice }] }
+}
+
+pub fn Summer.rain_dealt(self) -> Int { @almanac.packets().sum(packet => packet.sum(rain_on)) }
+pub fn Summer.refusals(self) -> Int { @diary.count(is_refusal) }
+
+pub fn Summer.rain_fallen(self) -> Int {
+  @diary.sum(rainfall) + if @stage is :over(last_rain) { last_rain } else { 0 }
+}
+
+// The rain that must still be face down, which anyone could work out by keeping count.
+pub fn Summer.rain_in_deck(self) -> Int {
+  in_hand = if @stage is :turned(card) { rain_on(card) } else { 0 }
+  @rain_dealt() + @refusals() - @rain_fallen() - in_hand
+}
+
+pub fn Summer.gardens(self) -> List<Garden> {
+  var changes = @diary.map(day => day.sky().water())
+  if @stage is :over(last_rain) { changes.push(last_rain) }
+  @almanac.plantings.map(planting => grow(planting, changes))
+}
+
+pub fn outcome_of(occasion: Occasion, day: Day) -> Outcome {
+  // The umbrella always saves an event that has to be dry.
+  claim if day.choice is :umbrella and not occasion.needs_rain { result == :happy }
+
+  if (rainfall(day) > 0) == occasion.needs_rain { :happy } else { :spoiled }
+}
+
+pub fn Summer.outcome(self, event: Event) -> Outcome {
+  day = @diary.get(event.day) else return :upcoming
+  outcome_of(event.occasion, day)
+}
+
+pub data Tally {
+  happy_events: Int,
+  spoiled_events: Int,
+  picked_crops: Int,
+  failed_crops: Int,
+  hearts: Int,
+  possible_hearts: Int,
+}
+
+pub fn Summer.tally(self) -> Tally {
+  gardens = @gardens()
+  happy = @almanac.events.filter(event => @outcome(event) == :happy)
+  picked_crops = gardens.count(garden => garden.health == :picked)
+  Tally {
+    happy_events: happy.size,
+    spoiled_events: @almanac.events.count(event => @outcome(event) == :spoiled),
+    picked_crops,
+    failed_crops: gardens.count(garden => garden.is_wilted()),
+    hearts: hearts_for(happy, picked_crops),
+    possible_hearts: hearts_for(@almanac.events, gardens.size),
+  }
+}
+
+fn hearts_for(events: [Event], crops: Int) -> Int {
+  events.sum(event => event.occasion.hearts) + crops * hearts_per_crop
+}
+
+pub data Storm { day: Int, units: Int }
+
+// The rain that fell on each day so far, and then on the last night.
+pub fn Summer.rain_by_day(self) -> List<Int> {
+  var fallen = @diary.map(rainfall)
+  if @stage is :over(last_rain) { fallen.push(last_rain) }
+  fallen
+}
+
+// The heaviest rain so far. In a tie it's the first, which is the one that set the record.
+pub fn Summer.greatest_storm(self) -> Storm? {
+  fallen = @rain_by_day()
+  units = try fallen.max()
+  if units == 0 { return none }
+  Storm { day: try fallen.find(units), units }
+}
