@@ -27,7 +27,7 @@ pub fn Deck.new(packets: [List<Card>], seed: Int) -> Deck {
   Deck { cards, shuffler }
 }
 
-pub fn Deck.rain(self) -> Int { @cards.sum(rain_on) }
+pub spec fn Deck.rain(self) -> Int { @cards.sum(rain_on) }
 
 pub fn Deck.draw(edit self) -> Card {
   claim @rain() + rain_on(result) == old @rain()

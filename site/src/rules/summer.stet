@@ -10,10 +10,16 @@ pub data Summer { almanac: Almanac, diary: List<Day> = [], stage: Stage = :face_
 
 pub fn Summer.has_days_left(self) -> Bool { @diary.size < days_in_summer }
 
-// How things would stand after this choice. It's also what the page previews.
-pub fn Summer.after(self, choice: Choice) -> Summer {
-  :turned(card) = @stage else return self
-  Summer { almanac: @almanac, diary: @diary + [Day { card, choice }] }
+pub fn Summer.record(edit self, choice: Choice) {
+  :turned(card) = @stage else return
+  @diary.push(Day { card, choice })
+  @stage = :face_down
+}
+
+// How things would stand after this choice, for the page to preview.
+pub fn Summer.after(take self, choice: Choice) -> Summer {
+  @record(choice)
+  self
 }
 
 pub fn Summer.rain_dealt(self) -> Int { @almanac.packets().sum(packet => packet.sum(rain_on)) }
