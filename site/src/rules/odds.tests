@@ -1,0 +1,69 @@
+// A slow model, which lists every whole deck that could have been dealt, with every place that each
+// refused shower could have gone. Those are all equally likely, so it only has to count them.
+import ./deck { Deck }
+import ./weather { Choice }
+
+const small_packets: List<List<Card>> = [
+  [:sun, :sun, :rain(1), :rain(2)],
+  [:scorcher, :rain(1), :rain(3)],
+]
+
+fn orders(cards: [Card]) -> List<List<Card>> {
+  if cards.is_empty() { return [[]] }
+  var found = List<List<Card>>()
+  for i in 0..cards.size {
+    for rest in orders(cards[..i].list() + cards[i + 1..]) { found.push([cards[i]] + rest) }
+  }
+
+  found
+}
+
+fn slip_in(take cards: List<Card>, grown: Int, depth: Int) -> List<Card> {
+  var at = min(depth, cards.size), units = grown
+  if cards.get(at) is some(:rain(_)) { units += rain_on(cards.remove(at)) }
+  if at > 0 and cards[at - 1] is :rain(_) {
+    at -= 1
+    units += rain_on(cards.remove(at))
+  }
+
+  cards.insert(at, :rain(units))
+  cards
+}
+
+fn decks_after(diary: [Day]) -> List<List<Card>> {
+  var decks = orders(small_packets[0]).flat_map(top => orders(small_packets[1]).map(it => top + it))
+  for day in diary {
+    decks.retain(cards => (cards.first() else :sun) == day.card)
+    decks = decks.map(cards => cards[min(1, cards.size)..].list())
+    if day.choice == :umbrella and day.card is :rain(units) {
+      decks = decks.flat_map(cards => [1, 2, 3].map(depth => slip_in(cards, units + 1, depth)))
+    }
+  }
+
+  decks
+}
+
+fn expect_same(chances: Map<Int, F64>, amounts: [Int]) {
+  expect Set.of(chances.keys()) == Set.of(amounts)
+  for units, chance in chances {
+    expect (chance - F64(amounts.count(it => it == units)) / F64(amounts.size)).abs() < 1e-9
+  }
+}
+
+type ShortPlan = List<Choice> where it.size <= 8
+
+test "the odds match a count of every possible deck" (seed: Int, choices: ShortPlan) {
+  var real = Deck(small_packets, seed), diary = List<Day>()
+  for choice in choices {
+    card = real.draw()
+    diary.push(Day { card, choice })
+    if choice == :umbrella and card is :rain(units) { real.take_back(units) }
+  }
+
+  decks = decks_after(diary)
+  var odds = Odds(small_packets, diary)
+  for ahead in 0..5 {
+    expect_same(odds.rain_left(), decks.map(cards => cards[min(ahead, cards.size)..].sum(rain_on)))
+    expect_same(odds.pass_day(), decks.map(cards => rain_on(cards.get(ahead) else :sun)))
+  }
+}
