@@ -96,3 +96,23 @@ pub fn Summer.greatest_storm(self) -> Storm? {
   if units == 0 { return none }
   Storm { day: try fallen.find(units), units }
 }
+
+// The day that the player is looking at. One that's been played stays until the next card is
+// turned.
+pub fn Summer.today(self) -> Int {
+  if @stage is :face_down { max(@diary.size - 1, 0) } else { @diary.size }
+}
+
+// Today's card and choice, once that choice has been made.
+pub fn Summer.played_today(self) -> Day? {
+  if @stage is :face_down { @diary.last() } else { none }
+}
+
+// On the last night, all the rain that's left counts as one card.
+pub fn Summer.card_showing(self) -> Card? {
+  match @stage {
+    :face_down => @diary.last()?.card
+    :turned(card) => card
+    :over(last_rain) => if last_rain > 0 { Card.rain(last_rain) } else { none }
+  }
+}

@@ -1,0 +1,24 @@
+// The page tests play one summer, whose cards and events are these, a week to a line.
+//
+//   2 wedding | sun picnic | 2           | sun        | sun      | 1 washday   | 1 cricket
+//   3 picnic  | sun fête   | 1 ducks     | 2          | 2        | sun wedding | sun
+//   sun       | 2 wedding  | sun washday | hot picnic | hot      | 1           | 3 cricket
+//   1 cricket | 2 ducks    | 1           | sun        | hot fête | 4 picnic    | sun wedding
+//
+// Lettuces, lupins, peas and strawberries are picked on 10, 13, 16 and 19 July, and are followed by
+// sunflowers, pumpkins, tomatoes and carrots.
+import json
+import test_tabs { BrowserTab, open_blank_tab }
+import ./rules/saved_game { Move, SavedGame }
+
+// Opens a game in which these choices have been made, one for each day.
+pub fn open_game(choices: [Move] = [], shuffle_seed: Int = 1) -> BrowserTab {
+  moves = choices.flat_map(choice => [Move.turn, choice])
+  tab = open_blank_tab()
+  tab.store(:local, "game", json.encode(SavedGame { almanac_seed: 1, shuffle_seed, moves }))
+  tab.visit("/")
+  tab
+}
+
+pub fn accepted(days: Int) -> List<Move> { List.filled(days, Move.accept) }
+pub fn refused(days: Int) -> List<Move> { List.filled(days, Move.umbrella) }

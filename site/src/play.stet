@@ -1,0 +1,14 @@
+// The game in progress. The views are given only `summer`, and never the deck or its seed.
+import storage
+import ./rules/saved_game { Move, SavedGame }
+
+const seed_count = 1_000_000_000
+
+var first_game = SavedGame { almanac_seed: new_seed(), shuffle_seed: new_seed() }
+live saved = storage.slot("game", @first_game)
+
+pub live summer = @saved.value.replay().summer
+
+fn new_seed() -> Int { Random.below(seed_count) }
+
+pub fn make(move: Move) { @saved.change(it => it.add(move)) }

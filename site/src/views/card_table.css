@@ -1,0 +1,88 @@
+.card-table {
+  display: flex;
+  flex-direction: column;
+  gap: 1rem;
+  padding: 1rem;
+  border-radius: var(--panel-radius);
+  background: radial-gradient(circle at 50% 35%, #34506b, var(--ink) 85%);
+  color: var(--paper);
+}
+
+header { text-align: center; }
+h2 { font-size: 1.6rem; }
+.occasion { display: flex; gap: 0.4rem; justify-content: center; align-items: center; --heart: #ff9d94; }
+
+.cards {
+  display: grid;
+  grid-template-columns: repeat(2, minmax(0, 9.5rem));
+  justify-content: center;
+  gap: 1.5rem;
+  margin-bottom: 0.5rem;
+}
+
+.deck {
+  position: relative;
+  display: block;
+  padding: 0;
+  border-radius: 0.8rem;
+  box-shadow: -3px 3px 0 #d9cfb8, -6px 6px 0 #b3a88f, -6px 10px 18px #0006;
+  transition: translate 0.15s, opacity 0.3s;
+}
+.deck:enabled:hover { translate: 0 -4px; }
+.deck:disabled { opacity: 0.5; }
+.deck:disabled span { opacity: 0; }
+.deck span {
+  position: absolute;
+  inset: auto 8% 9%;
+  padding: 0.3rem 0.2rem;
+  border-radius: 1rem;
+  background: var(--sun);
+  color: var(--ink);
+  font-weight: 700;
+  line-height: 1.15;
+  text-align: center;
+  white-space: normal;
+}
+button:focus-visible { outline: 3px solid var(--sun); outline-offset: 3px; }
+
+.face-up { aspect-ratio: 120 / 168; border-radius: 0.8rem; background: #ffffff12; perspective: 700px; }
+.flip { border-radius: inherit; box-shadow: 0 8px 18px #0006; animation: flip 0.4s ease-out; }
+@keyframes flip { from { transform: translateX(-60%) rotateY(-90deg); } }
+
+.choices { flex: 1; display: grid; grid-template-columns: 1fr 1fr; gap: 0.6rem; outline: none; }
+.choice {
+  display: flex;
+  flex-direction: column;
+  align-items: stretch;
+  justify-content: start;
+  gap: 0;
+  padding: 0;
+  overflow: hidden;
+  border-radius: 0.7rem;
+  background: var(--paper);
+  color: var(--ink);
+  text-align: center;
+  white-space: normal;
+  transition: translate 0.15s;
+}
+.choice:hover { translate: 0 -3px; }
+.choice strong { padding: 0.6rem 0.3rem; background: var(--rain); color: white; font-size: 1.1rem; }
+.choice-umbrella strong { background: var(--umbrella); }
+.effects { display: grid; gap: 0.15rem; padding: 0.5rem 0.3rem; font-size: 0.85rem; line-height: 1.25; }
+
+.report {
+  flex: 1;
+  display: grid;
+  align-content: center;
+  gap: 0.3rem;
+  padding: 0.75rem 1rem;
+  border-radius: 0.7rem;
+  background: var(--paper);
+  color: var(--ink);
+  text-align: center;
+}
+/* It stays on the page while it's empty, so that screen readers announce what's put in it. */
+.report:empty { position: absolute; padding: 0; }
+.report p { font: italic 1.1rem/1.3 var(--font-heading); }
+.news { color: var(--good); font-weight: 700; }
+.news.bad { color: var(--bad); }

@@ -1,0 +1,111 @@
+// Where the game is played: the deck, today's card, and the choice to make about it.
+import ../news { diary_entry, latest_news }
+import ../rules/saved_game { Move }
+import ../rules/summer { Summer }
+import ../rules/weather { Card, Choice, Day }
+import ../words { long_date, occasion_name, signed, wish }
+import ./card { CardBack, CardFace }
+import ./marks { Hearts, OccasionIcon }
+
+pub view CardTable(summer: Summer, on.move: Move) {
+  <section class="card-table" aria-label="Today's card">
+    <Today summer={summer}/>
+    <div class="cards">
+      <Deck summer={summer} on.turn={on.move(:turn)}/>
+      <div class="face-up" aria-live="polite">
+        if summer.card_showing() is some(card) {
+          <div class="flip" key={summer.today()}><CardFace card={card}/></div>
+        }
+      </div>
+    </div>
+    if summer.stage is :turned(card) {
+      // The group takes the focus, and not a button, so that pressing Enter twice chooses nothing.
+      <div class="choices" role="group" aria-label="Your choice" tabindex="-1" autofocus>
+        <Option summer={summer} card={card} choice={:accept} on.pick={on.move(:accept)}/>
+        <Option summer={summer} card={card} choice={:umbrella} on.pick={on.move(:umbrella)}/>
+      </div>
+    }
+    <div class="report" role="status">
+      if summer.stage is not :turned(_) { <Report summer={summer}/> }
+    </div>
+  </section>
+}
+
+view Today(summer: Summer) {
+  <header>
+    <h2>{long_date(summer.today())}</h2>
+    <p class="occasion">
+      if summer.almanac.occasion_on(summer.today()) is some(occasion) {
+        <OccasionIcon occasion={occasion}/>
+        <span><b>{occasion_name(occasion)}</b> " {wish(occasion)}"</span>
+        <Hearts count={occasion.hearts}/>
+      } else {
+        "Nothing on the calendar"
+      }
+    </p>
+  </header>
+}
+
+view Deck(summer: Summer, on.turn) {
+  can_turn = summer.stage is :face_down
+
+  <button
+    class="plain deck"
+    disabled={not can_turn}
+    autofocus={can_turn and not summer.diary.is_empty()}
+    on.click={on.turn()}
+  >
+    <CardBack/>
+    <span>
+      if summer.has_days_left() { "Turn a card" } else { "Face the last night" }
+    </span>
+  </button>
+}
+
+view Option(summer: Summer, card: Card, choice: Choice, on.pick) {
+  label = choice_label(card, choice)
+
+  <button
+    class="plain choice choice-{choice.name}"
+    aria-label={label}
+    aria-describedby="effects-{choice.name}"
+    on.click={on.pick()}
+  >
+    <strong>{label}</strong>
+    <span class="effects" id="effects-{choice.name}">
+      <span>"Gardens {signed(Day { card, choice }.sky().water())}"</span>
+      if choice is :umbrella and card is :rain(units) {
+        <span>"It goes back as {units + 1}"</span>
+      }
+      <NewsLines summer={summer.after(choice)}/>
+    </span>
+  </button>
+}
+
+table choice_label(card: Card, choice: Choice) -> Str {
+  _        | :umbrella => "Umbrella up"
+  :rain(_) | :accept   => "Let it rain"
+  _        | :accept   => "Let it shine"
+}
+
+view Report(summer: Summer) {
+  if summer.played_today() is some(day) {
+    <p>{diary_entry(day)}</p>
+  } else if summer.diary.is_empty() {
+    <p>
+      "Your umbrella can keep any rain off the village. But rain that you refuse comes back one "
+      "unit larger, and the gardens are thirsty."
+    </p>
+    <p>"Turn a card to begin the summer."</p>
+  }
+  <NewsLines summer={summer}/>
+}
+
+view NewsLines(summer: Summer) {
+  for item in latest_news(summer) {
+    <span class="news" class.bad={item.hearts == 0}>
+      "{item.text} "
+      if item.hearts > 0 { <Hearts count={item.hearts}/> }
+    </span>
+  }
+}
