@@ -8,4 +8,5 @@ h1 :global(svg) { color: var(--umbrella); rotate: -12deg; }
 .score b::before { content: "♥ " / ""; }
 
 main { display: grid; grid-template-columns: minmax(0, 1fr) 25rem; gap: 0.9rem; }
-.table-area { display: grid; grid-area: 1 / 2; }
+.table-area { display: grid; grid-area: 1 / 2 / 3; }
+.gauge-area { grid-area: 2 / 1; }

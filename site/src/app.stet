@@ -1,6 +1,7 @@
 import icons { Icon }
 import ./play
 import ./views/card_table { CardTable }
+import ./views/gauges { Gauges }
 
 view Page() {
   <div class="page light">
@@ -10,6 +11,7 @@ view Page() {
     </header>
     <main>
       <div class="table-area"><CardTable summer={play.summer} on.move={play.make(value)}/></div>
+      <div class="gauge-area"><Gauges summer={play.summer}/></div>
     </main>
   </div>
 }

@@ -116,3 +116,8 @@ pub fn Summer.card_showing(self) -> Card? {
     :over(last_rain) => if last_rain > 0 { Card.rain(last_rain) } else { none }
   }
 }
+
+// The crops that are in the beds today, from left to right.
+pub fn Summer.beds(self) -> List<Garden> {
+  @gardens().filter(garden => garden.planting.first_day <= @today() <= garden.planting.last_day)
+}

@@ -1,0 +1,41 @@
+import test_tabs { css }
+import ../helpers { accepted, open_game, refused }
+
+with test_tabs
+
+test "each bed shows its crop, its limits and its harvest" {
+  tab = open_game()
+  expect tab.texts(css(".gauges h3")).map(name => name.lower_ascii())
+    == ["lettuces", "lupins", "peas", "strawberries"]
+  expect tab.texts(css(".limit.dry")) == [5, 0, 4, 3].map(limit => "dries at {limit}")
+  expect tab.texts(css(".limit.wet")) == [22, 18, 21, 19].map(limit => "drowns at {limit}")
+  expect tab.texts(css(".state"))
+    == ["Wed 10", "Sat 13", "Tue 16", "Fri 19"].map(date => "Ripe after {date}")
+}
+
+test "the lettuces wilt on the day that they reach their printed limit" {
+  tab = open_game(choices: refused(6))
+  expect tab.texts(css(".bed-0 :is(.state, .needle)")) == ["Ripe after Wed 10", "6"]
+  tab.click("Turn a card")
+  tab.click("Umbrella up")
+  expect tab.texts(css(".bed-0 :is(.state, .needle)")) == ["Dried out", "5"]
+  expect tab.count(css(".gauges .wilted")) == 1
+}
+
+test "the needle, the safe band and the previews are drawn to one scale" {
+  tab = open_game()
+  tab.click("Turn a card")
+  expect tab.attribute(css(".bed-0 .needle"), "style")?.contains("84px") == true
+  expect tab.attribute(css(".bed-0 .if-accept"), "cx") == "96"
+  expect tab.attribute(css(".bed-0 .if-umbrella"), "cx") == "78"
+  expect tab.attribute(css(".bed-0 .safe"), "x") == "42"
+  expect tab.attribute(css(".bed-0 .safe"), "width") == "102"
+}
+
+test "a bed is planted again on the morning after its harvest" {
+  tab = open_game(choices: accepted(10))
+  expect tab.texts(css(".bed-0 :is(.state, .needle)")) == ["Picked", "14"]
+  tab.click("Turn a card")
+  expect tab.texts(css(".bed-0 .state")) == ["Ripe after the last night"]
+  expect tab.texts(css(".needle")) == ["12", "14", "14", "14"]
+}
