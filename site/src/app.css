@@ -10,3 +10,5 @@ h1 :global(svg) { color: var(--umbrella); rotate: -12deg; }
 main { display: grid; grid-template-columns: minmax(0, 1fr) 25rem; gap: 0.9rem; }
 .table-area { display: grid; grid-area: 1 / 2 / 3; }
 .gauge-area { grid-area: 2 / 1; }
+.forecast-area { display: grid; grid-area: 3 / 1; }
+.ledger-area { display: grid; grid-area: 3 / 2; }

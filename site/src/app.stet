@@ -2,6 +2,8 @@ import icons { Icon }
 import ./play
 import ./views/card_table { CardTable }
 import ./views/gauges { Gauges }
+import ./views/ledger { Ledger }
+import ./views/outlooks { Outlooks }
 
 view Page() {
   <div class="page light">
@@ -12,6 +14,8 @@ view Page() {
     <main>
       <div class="table-area"><CardTable summer={play.summer} on.move={play.make(value)}/></div>
       <div class="gauge-area"><Gauges summer={play.summer}/></div>
+      <div class="forecast-area"><Outlooks summer={play.summer}/></div>
+      <div class="ledger-area"><Ledger summer={play.summer}/></div>
     </main>
   </div>
 }
