@@ -20,7 +20,8 @@
   --bad: #a8321f;
 }
 
-body { background: var(--linen); color: var(--ink); }
+html, body { background: var(--linen); }
+h1, h2, h3 { font-family: var(--font-heading); }
 h1, h2, h3, p { margin: 0; }
 
 .hearts { color: var(--heart); white-space: nowrap; }

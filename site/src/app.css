@@ -1,4 +1,4 @@
-.page { max-width: 80rem; margin: 0 auto; padding: 0 1.25rem 2rem; background: none; }
+.page { max-width: 80rem; margin: 0 auto; padding: 0 1.25rem 2rem; background: none; color: var(--ink); }
 
 .masthead { display: flex; flex-wrap: wrap; align-items: center; gap: 0.25rem 1.5rem; padding: 0.7rem 0; }
 h1 { display: flex; align-items: center; gap: 0.4rem; font-size: 1.7rem; }

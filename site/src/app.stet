@@ -1,5 +1,6 @@
 import icons { Icon }
 import ./play
+import ./scene/scene { Scene }
 import ./views/card_table { CardTable }
 import ./views/gauges { Gauges }
 import ./views/ledger { Ledger }
@@ -12,6 +13,7 @@ view Page() {
       <Score/>
     </header>
     <main>
+      <div class="scene-area"><Scene summer={play.summer}/></div>
       <div class="table-area"><CardTable summer={play.summer} on.move={play.make(value)}/></div>
       <div class="gauge-area"><Gauges summer={play.summer}/></div>
       <div class="forecast-area"><Outlooks summer={play.summer}/></div>

@@ -1,0 +1,23 @@
+import test_tabs { css }
+import ../helpers { open_game }
+
+with test_tabs
+
+test "rain waits for the choice, and then falls if it's accepted" {
+  tab = open_game()
+  tab.click("Turn a card")
+  expect tab.attribute(css(".scene"), "aria-label") == "Clouds gathering over the village"
+  expect tab.count(css(".scene .rain")) == 0
+  tab.click("Let it rain")
+  expect tab.attribute(css(".scene"), "aria-label") == "Rain falling on the village"
+  expect tab.count(css(".scene .rain:not(.stopped)")) == 1 and tab.count(css(".canopy.open")) == 0
+}
+
+test "the umbrella stops the rain, and is furled for the next card" {
+  tab = open_game(choices: [:umbrella])
+  expect tab.count(css(".canopy.open")) == 1 and tab.count(css(".scene .rain.stopped")) == 1
+  expect tab.count(css(".scene .rain:not(.stopped)")) == 0
+  tab.click("Turn a card")
+  expect tab.count(css(".canopy.open")) == 0
+  expect tab.attribute(css(".scene"), "aria-label") == "The village in the sun"
+}

@@ -1,0 +1,1 @@
+.window { fill: var(--window); transition: fill 0.8s; }
