@@ -2,6 +2,7 @@
 import ../rules/summer { Summer }
 import ../rules/weather { rain_on }
 import ../words { storm_units }
+import ./beds { Bed }
 import ./sky { Clouds, Flood, Lightning, Rain, SunAndMoon }
 import ./umbrella { Umbrella }
 import ./village { Village }
@@ -48,6 +49,9 @@ pub view Scene(summer: Summer) {
     if overhead >= storm_units and not is_covered { <Lightning/> }
     if is_covered and overhead > 0 { <Rain units={overhead} is_stopped={true}/> }
     <Village/>
+    for garden in summer.beds() key garden.planting.crop.name {
+      <Bed garden={garden} today={summer.today()}/>
+    }
     if falling >= storm_units { <Flood units={falling}/> }
     <rect class="gloom" y="-430" width="900" height="860"/>
     if falling > 0 { <Rain units={falling} is_stopped={false}/> }

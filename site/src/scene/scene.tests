@@ -1,5 +1,5 @@
 import test_tabs { css }
-import ../helpers { open_game }
+import ../helpers { accepted, open_game, refused }
 
 with test_tabs
 
@@ -20,4 +20,11 @@ test "the umbrella stops the rain, and is furled for the next card" {
   tab.click("Turn a card")
   expect tab.count(css(".canopy.open")) == 0
   expect tab.attribute(css(".scene"), "aria-label") == "The village in the sun"
+}
+
+test "each bed is drawn as its crop has fared" {
+  tab = open_game(choices: refused(9))
+  expect tab.count(css(".bed.is-parched")) == 3 and tab.count(css(".bed.is-growing")) == 1
+  expect tab.count(css(".basket")) == 0
+  expect open_game(choices: accepted(10)).count(css(".bed.is-picked .basket")) == 1
 }
