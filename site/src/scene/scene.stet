@@ -1,8 +1,10 @@
 // The picture of the village. Its parts are drawn from back to front, on a 900 by 430 canvas.
+import ../rules/almanac { Event }
 import ../rules/summer { Summer }
 import ../rules/weather { rain_on }
 import ../words { storm_units }
 import ./beds { Bed }
+import ./green { Gathering, Keeper }
 import ./sky { Clouds, Flood, Lightning, Rain, SunAndMoon }
 import ./umbrella { Umbrella }
 import ./village { Village }
@@ -46,14 +48,21 @@ pub view Scene(summer: Summer) {
     </linearGradient>
     <rect width="900" height="280" fill="url(#sky)"/>
     <SunAndMoon is_night={mood == :night} is_hot={mood == :hot} is_hidden={overhead > 0}/>
-    if overhead >= storm_units and not is_covered { <Lightning/> }
     if is_covered and overhead > 0 { <Rain units={overhead} is_stopped={true}/> }
     <Village/>
+    if summer.almanac.occasion_on(summer.today()) is some(occasion) {
+      <Gathering
+        occasion={occasion}
+        outcome={summer.outcome(Event { day: summer.today(), occasion })}
+      />
+    }
+    <Keeper/>
     for garden in summer.beds() key garden.planting.crop.name {
       <Bed garden={garden} today={summer.today()}/>
     }
     if falling >= storm_units { <Flood units={falling}/> }
     <rect class="gloom" y="-430" width="900" height="860"/>
+    if overhead >= storm_units and not is_covered { <Lightning/> }
     if falling > 0 { <Rain units={falling} is_stopped={false}/> }
     <Clouds units={overhead}/>
     <Umbrella is_open={is_covered}/>

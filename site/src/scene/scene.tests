@@ -28,3 +28,12 @@ test "each bed is drawn as its crop has fared" {
   expect tab.count(css(".basket")) == 0
   expect open_game(choices: accepted(10)).count(css(".bed.is-picked .basket")) == 1
 }
+
+test "the day's event is on the green, with its hearts if it went well" {
+  tab = open_game(choices: [:umbrella])
+  expect tab.count(css(".at-wedding.is-happy .heart")) == 3
+  tab.click("Turn a card")
+  expect tab.count(css(".at-picnic.is-upcoming")) == 1 and tab.count(css(".heart")) == 0
+  expect open_game(choices: [:accept]).count(css(".at-wedding.is-spoiled")) == 1
+  expect open_game(choices: accepted(3)).count(css(".gathering")) == 0
+}
