@@ -7,8 +7,20 @@ h1 :global(svg) { color: var(--umbrella); rotate: -12deg; }
 .score b { color: var(--umbrella); font: 700 1.4rem var(--font-heading); }
 .score b::before { content: "♥ " / ""; }
 
-main { display: grid; grid-template-columns: minmax(0, 1fr) 25rem; gap: 0.9rem; }
-.table-area { display: grid; grid-area: 1 / 2 / 3; }
-.gauge-area { grid-area: 2 / 1; }
-.forecast-area { display: grid; grid-area: 3 / 1; }
-.ledger-area { display: grid; grid-area: 3 / 2; }
+main {
+  display: grid;
+  grid-template:
+    "scene table" 1fr
+    "gauges table"
+    "forecast ledger"
+    "calendar packets" / minmax(0, 1fr) 25rem;
+  gap: 0.9rem;
+}
+main > div { display: grid; grid-template-columns: minmax(0, 1fr); }
+.scene-area { grid-area: scene; }
+.table-area { grid-area: table; }
+.gauge-area { grid-area: gauges; }
+.forecast-area { grid-area: forecast; }
+.ledger-area { grid-area: ledger; }
+.calendar-area { grid-area: calendar; }
+.packet-area { grid-area: packets; }

@@ -1,10 +1,12 @@
 import icons { Icon }
 import ./play
 import ./scene/scene { Scene }
+import ./views/calendar { Calendar }
 import ./views/card_table { CardTable }
 import ./views/gauges { Gauges }
 import ./views/ledger { Ledger }
 import ./views/outlooks { Outlooks }
+import ./views/packets { Packets }
 
 view Page() {
   <div class="page light">
@@ -18,6 +20,8 @@ view Page() {
       <div class="gauge-area"><Gauges summer={play.summer}/></div>
       <div class="forecast-area"><Outlooks summer={play.summer}/></div>
       <div class="ledger-area"><Ledger summer={play.summer}/></div>
+      <div class="calendar-area"><Calendar summer={play.summer}/></div>
+      <div class="packet-area"><Packets almanac={play.summer.almanac}/></div>
     </main>
   </div>
 }

@@ -26,7 +26,7 @@ pub view CardFace(card: Card) {
   </svg>
 }
 
-fn tone(card: Card) -> Literal {
+pub fn tone(card: Card) -> Literal {
   match card {
     :sun => "sunny"
     :scorcher => "scorching"

@@ -1,6 +1,9 @@
 // Small marks that are used all over the page.
 import icons { Icon }
 import ../rules/almanac { Occasion }
+import ../rules/weather { Card }
+import ../words { card_name }
+import ./card { tone }
 
 pub view OccasionIcon(occasion: Occasion) {
   match occasion {
@@ -16,5 +19,20 @@ pub view OccasionIcon(occasion: Occasion) {
 pub view Hearts(count: Int) {
   <span class="hearts" role="img" aria-label={count.with_noun("heart", "hearts")}>
     {"♥".repeat(count)}
+  </span>
+}
+
+pub view CardChip(card: Card) {
+  label = if card is :rain(units) { "Rain {units}" } else { "{card_name(card)}" }
+
+  <span class="card-chip {tone(card)}" role="img" aria-label={label}>
+    match card {
+      :sun => <Icon name={icons.sun}/>
+      :scorcher => <Icon name={icons.flame}/>
+      :rain(units) => {
+        <Icon name={icons.droplet}/>
+        "{units}"
+      }
+    }
   </span>
 }
