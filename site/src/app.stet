@@ -3,6 +3,7 @@ import ./play
 import ./scene/scene { Scene }
 import ./views/calendar { Calendar }
 import ./views/card_table { CardTable }
+import ./views/ending { Ending }
 import ./views/gauges { Gauges }
 import ./views/ledger { Ledger }
 import ./views/outlooks { Outlooks }
@@ -16,7 +17,18 @@ view Page() {
     </header>
     <main>
       <div class="scene-area"><Scene summer={play.summer}/></div>
-      <div class="table-area"><CardTable summer={play.summer} on.move={play.make(value)}/></div>
+      <div class="table-area">
+        if play.summer.stage is :over(last_rain) {
+          <Ending
+            summer={play.summer}
+            last_rain={last_rain}
+            on.new_summer={play.start_new_summer()}
+            on.retry={play.retry_calendar()}
+          />
+        } else {
+          <CardTable summer={play.summer} on.move={play.make(value)}/>
+        }
+      </div>
       <div class="gauge-area"><Gauges summer={play.summer}/></div>
       <div class="forecast-area"><Outlooks summer={play.summer}/></div>
       <div class="ledger-area"><Ledger summer={play.summer}/></div>

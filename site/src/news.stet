@@ -8,25 +8,17 @@ import ./rules/weather { Day }
 // Bad news is the kind that earns no hearts.
 pub data News { key text: Text, hearts: Int = 0 }
 
-// What happened on the latest day that was played, or on the last night.
+// What came of today's choice, if it has been made.
 pub fn latest_news(summer: Summer) -> List<News> {
+  day = summer.played_today() else return []
   var news = List<News>()
-  var before = Summer { ..summer, stage: :face_down }
-  if summer.played_today() is some(day) {
-    before.diary.pop()
-    if summer.almanac.occasion_on(summer.today()) is some(occasion) {
-      is_happy = outcome_of(occasion, day) == :happy
-      hearts = if is_happy { occasion.hearts } else { 0 }
-      news.push(News { text: event_news(occasion, is_happy), hearts })
-    }
+  if summer.almanac.occasion_on(summer.today()) is some(occasion) {
+    is_happy = outcome_of(occasion, day) == :happy
+    hearts = if is_happy { occasion.hearts } else { 0 }
+    news.push(News { text: event_news(occasion, is_happy), hearts })
   }
 
-  earlier = before.gardens()
-  for i, garden in summer.gardens() {
-    if garden.health != earlier[i].health and garden_news(garden) is some(item) { news.push(item) }
-  }
-
-  news
+  news + summer.gardens_ended_on(summer.today()).filter_map(garden_news)
 }
 
 table event_news(occasion: Occasion, is_happy: Bool) -> Str {

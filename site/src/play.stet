@@ -12,3 +12,12 @@ pub live summer = @saved.value.replay().summer
 fn new_seed() -> Int { Random.below(seed_count) }
 
 pub fn make(move: Move) { @saved.change(it => it.add(move)) }
+
+pub fn start_new_summer() { deal(new_seed()) }
+
+pub fn retry_calendar() { deal(@saved.value.almanac_seed) }
+
+// The shuffle is always new, or a second try would know the order of the deck.
+fn deal(almanac_seed: Int) {
+  @saved.set(SavedGame { almanac_seed, shuffle_seed: new_seed() })
+}

@@ -35,10 +35,25 @@ pub fn Summer.rain_in_deck(self) -> Int {
   @rain_dealt() + @refusals() - @rain_fallen() - in_hand
 }
 
-pub fn Summer.gardens(self) -> List<Garden> {
+// The water that each day so far, and then the last night, added to the gardens.
+fn Summer.water_by_day(self) -> List<Int> {
   var changes = @diary.map(day => day.sky().water())
   if @stage is :over(last_rain) { changes.push(last_rain) }
+  changes
+}
+
+pub fn Summer.gardens(self) -> List<Garden> {
+  changes = @water_by_day()
   @almanac.plantings.map(planting => grow(planting, changes))
+}
+
+// The crops that wilted or were picked on a day that has been played.
+pub fn Summer.gardens_ended_on(self, day: Int) -> List<Garden> {
+  changes = @water_by_day()
+  @almanac.plantings
+    .filter(planting => grow(planting, changes[..day]).health == :growing)
+    .map(planting => grow(planting, changes[..day + 1]))
+    .filter(garden => garden.health != :growing)
 }
 
 pub fn outcome_of(occasion: Occasion, day: Day) -> Outcome {

@@ -49,12 +49,7 @@ view Today(summer: Summer) {
 view Deck(summer: Summer, on.turn) {
   can_turn = summer.stage is :face_down
 
-  <button
-    class="plain deck"
-    disabled={not can_turn}
-    autofocus={can_turn and not summer.diary.is_empty()}
-    on.click={on.turn()}
-  >
+  <button class="plain deck" disabled={not can_turn} autofocus={can_turn} on.click={on.turn()}>
     <CardBack/>
     <span>
       if summer.has_days_left() { "Turn a card" } else { "Face the last night" }

@@ -1,0 +1,41 @@
+// The final tally, which takes the place of the card table.
+import ../legend { storm_name, storm_story, verdict }
+import ../rules/summer { Summer }
+import ./card { CardFace }
+
+pub view Ending(summer: Summer, last_rain: Int, on.new_summer, on.retry) {
+  tally = summer.tally()
+
+  <section class="ending" aria-label="The end of the summer" tabindex="-1" autofocus>
+    <header>
+      <p class="last-rain">
+        if last_rain == 0 {
+          "The last night is clear. You left no rain in the deck."
+        } else {
+          "The umbrella is put away, and the deck gives up its last {last_rain}."
+        }
+      </p>
+      <h2>{verdict(tally.hearts)}</h2>
+      <p class="total"><b>"{tally.hearts}"</b> " of {tally.possible_hearts} hearts"</p>
+    </header>
+    <dl>
+      <div><dt>"Happy events"</dt><dd>"{tally.happy_events}"</dd></div>
+      <div class="bad"><dt>"Spoiled events"</dt><dd>"{tally.spoiled_events}"</dd></div>
+      <div><dt>"Picked crops"</dt><dd>"{tally.picked_crops}"</dd></div>
+      <div class="bad"><dt>"Failed crops"</dt><dd>"{tally.failed_crops}"</dd></div>
+    </dl>
+    if summer.greatest_storm() is some(storm) {
+      <article class="legend">
+        <div class="keepsake"><CardFace card={:rain(storm.units)}/></div>
+        <div>
+          <h3>{storm_name(summer, storm)}</h3>
+          <p>{storm_story(summer, storm)}</p>
+        </div>
+      </article>
+    }
+    <footer>
+      <button class="primary" on.click={on.new_summer()}>"Another summer"</button>
+      <button on.click={on.retry()}>"Same calendar, reshuffled"</button>
+    </footer>
+  </section>
+}
