@@ -8,6 +8,7 @@ import ./views/gauges { Gauges }
 import ./views/ledger { Ledger }
 import ./views/outlooks { Outlooks }
 import ./views/packets { Packets }
+import ./views/rain_chart { RainChart }
 
 view Page() {
   <div class="page light">
@@ -30,7 +31,13 @@ view Page() {
         }
       </div>
       <div class="gauge-area"><Gauges summer={play.summer}/></div>
-      <div class="forecast-area"><Outlooks summer={play.summer}/></div>
+      <div class="forecast-area">
+        if play.summer.stage is :over(last_rain) {
+          <RainChart summer={play.summer} last_rain={last_rain}/>
+        } else {
+          <Outlooks summer={play.summer}/>
+        }
+      </div>
       <div class="ledger-area"><Ledger summer={play.summer}/></div>
       <div class="calendar-area"><Calendar summer={play.summer}/></div>
       <div class="packet-area"><Packets almanac={play.summer.almanac}/></div>
