@@ -23,6 +23,7 @@
 html, body { background: var(--linen); }
 h1, h2, h3 { font-family: var(--font-heading); }
 h1, h2, h3, p { margin: 0; }
+dialog { background: var(--paper); color: var(--ink); }
 
 .hearts { color: var(--heart); white-space: nowrap; }
 

@@ -1,21 +1,25 @@
-import icons { Icon }
+import widgets/shortcuts
 import ./play
 import ./scene/scene { Scene }
 import ./views/calendar { Calendar }
 import ./views/card_table { CardTable }
 import ./views/ending { Ending }
 import ./views/gauges { Gauges }
+import ./views/help { commands }
 import ./views/ledger { Ledger }
+import ./views/masthead { Masthead }
 import ./views/outlooks { Outlooks }
 import ./views/packets { Packets }
 import ./views/rain_chart { RainChart }
 
 view Page() {
-  <div class="page light">
-    <header class="masthead">
-      <h1><Icon name={icons.umbrella}/>"The Umbrella Deck"</h1>
-      <Score/>
-    </header>
+  var keys = shortcuts.Listener()
+
+  <div
+    class="page light"
+    on.keydown={if @keys.press(event, commands) is some(move) { play.make(move) }}
+  >
+    <Masthead summer={play.summer} on.new_summer={play.start_new_summer()}/>
     <main>
       <div class="scene-area"><Scene summer={play.summer}/></div>
       <div class="table-area">
@@ -43,14 +47,4 @@ view Page() {
       <div class="packet-area"><Packets almanac={play.summer.almanac}/></div>
     </main>
   </div>
-}
-
-view Score() {
-  tally = play.summer.tally()
-
-  <ul class="score" aria-label="Tally">
-    <li><b>"{tally.hearts}"</b> " of {tally.possible_hearts} hearts"</li>
-    <li>{tally.happy_events.with_noun("happy event", "happy events")}</li>
-    <li>{tally.failed_crops.with_noun("failed crop", "failed crops")}</li>
-  </ul>
 }

@@ -1,0 +1,42 @@
+import test_tabs { css, open_tab }
+import ./helpers { accepted, open_game }
+
+with test_tabs
+
+test "the keys play a day, and do nothing out of turn" {
+  tab = open_game()
+  for key in ["a", "t", "t", "u", "a"] { tab.press(key) }
+  expect tab.is_visible("Monday 1 July") and tab.texts(css(".score b")) == ["3"]
+  for key in ["t", "a"] { tab.press(key) }
+  expect tab.texts(css(".needle")) == ["9", "9", "9", "9"]
+}
+
+test "keys don't play the game behind the rules" {
+  tab = open_game()
+  tab.click("How to play")
+  expect tab.has_text(css("dialog"), "Sunshine takes 2, and a scorcher 3.")
+  tab.press("t")
+  tab.click("Back to the village")
+  expect tab.count(css(".face")) == 0
+  tab.press("t")
+  expect tab.count(css(".face")) == 1
+}
+
+test "a summer that's under way isn't thrown out without asking" {
+  tab = open_game(choices: accepted(3))
+  tab.click("New summer")
+  tab.click("Keep playing")
+  expect tab.is_visible("Wednesday 3 July")
+  tab.click("New summer")
+  tab.click("Give up")
+  expect tab.is_visible("Turn a card to begin the summer.")
+}
+
+test "a first visit can be played, and survives random use" {
+  tab = open_tab("/")
+  calendar = tab.texts(css(".calendar .name"))
+  tab.click("Turn a card")
+  tab.reload()
+  expect tab.is_visible("Umbrella up") and tab.texts(css(".calendar .name")) == calendar
+  tab.run_random_steps(80)
+}
