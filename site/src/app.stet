@@ -19,7 +19,11 @@ view Page() {
     class="page light"
     on.keydown={if @keys.press(event, commands) is some(move) { play.make(move) }}
   >
-    <Masthead summer={play.summer} on.new_summer={play.start_new_summer()}/>
+    <Masthead
+      summer={play.summer}
+      past_summers={play.past_summers}
+      on.new_summer={play.start_new_summer()}
+    />
     <main>
       <div class="scene-area"><Scene summer={play.summer}/></div>
       <div class="table-area">

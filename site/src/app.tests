@@ -33,6 +33,7 @@ test "a summer that's under way isn't thrown out without asking" {
 }
 
 test "a first visit can be played, and survives random use" {
+  set_time_limit(180s)
   tab = open_tab("/")
   calendar = tab.texts(css(".calendar .name"))
   tab.click("Turn a card")

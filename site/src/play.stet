@@ -1,17 +1,27 @@
 // The game in progress. The views are given only `summer`, and never the deck or its seed.
 import storage
+import ./record_book { RecordBook }
 import ./rules/saved_game { Move, SavedGame }
 
 const seed_count = 1_000_000_000
 
 var first_game = SavedGame { almanac_seed: new_seed(), shuffle_seed: new_seed() }
 live saved = storage.slot("game", @first_game)
+live record_book = storage.slot("records", RecordBook {})
 
 pub live summer = @saved.value.replay().summer
+pub live past_summers = @record_book.value.summers
 
 fn new_seed() -> Int { Random.below(seed_count) }
 
-pub fn make(move: Move) { @saved.change(it => it.add(move)) }
+pub fn make(move: Move) {
+  if @summer.stage is :over(_) { return }
+  @saved.change(it => it.add(move))
+  if @summer.stage is :over(_) {
+    finished = @summer
+    @record_book.change(it => it.add(finished))
+  }
+}
 
 pub fn start_new_summer() { deal(new_seed()) }
 

@@ -1,11 +1,14 @@
 // The title, the running tally, and the buttons that aren't moves.
 import icons { Icon }
 import widgets/dialog
+import ../record_book { PastSummer }
 import ../rules/summer { Summer, Tally }
 import ./help { Help }
+import ./records { Records }
 
-pub view Masthead(summer: Summer, on.new_summer) {
+pub view Masthead(summer: Summer, past_summers: List<PastSummer>, on.new_summer) {
   var shows_help = false
+  var shows_records = false
 
   fn start_over() {
     is_under_way = summer.card_showing() is not none and summer.stage is not :over(_)
@@ -28,12 +31,18 @@ pub view Masthead(summer: Summer, on.new_summer) {
       <button class="ghost" aria-label="How to play" on.click={@shows_help = true}>
         <Icon name={icons.circle_question_mark}/><span>"How to play"</span>
       </button>
+      <button class="ghost" aria-label="Record book" on.click={@shows_records = true}>
+        <Icon name={icons.book_open}/><span>"Record book"</span>
+      </button>
       <button class="ghost" aria-label="New summer" on.click={await start_over()}>
         <Icon name={icons.rotate_ccw}/><span>"New summer"</span>
       </button>
     </div>
   </header>
   if @shows_help { <Help on.close={@shows_help = false}/> }
+  if @shows_records {
+    <Records summers={past_summers} on.close={@shows_records = false}/>
+  }
   <dialog.ConfirmDialog/>
 }
 

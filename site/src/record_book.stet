@@ -1,0 +1,24 @@
+// What's kept of each summer that was played to its end.
+import fields
+import json { Json }
+import ./legend { storm_name }
+import ./rules/summer { Summer }
+
+pub data PastSummer { number: Int, hearts: Int, failed_crops: Int, storm: Text, storm_units: Int }
+pub PastSummer is Json
+pub PastSummer is fields.Fields
+
+pub data RecordBook { summers: List<PastSummer> = [] }
+pub RecordBook is Json
+
+pub fn RecordBook.add(edit self, summer: Summer) {
+  tally = summer.tally()
+  storm = summer.greatest_storm() else panic("all the rain has fallen by the end of a summer")
+  @summers.push(PastSummer {
+    number: @summers.size + 1,
+    hearts: tally.hearts,
+    failed_crops: tally.failed_crops,
+    storm: storm_name(summer, storm),
+    storm_units: storm.units,
+  })
+}

@@ -1,0 +1,25 @@
+import test_tabs { css }
+import ../helpers { accepted, open_game }
+
+with test_tabs
+
+test "a summer isn't recorded until it's over" {
+  tab = open_game(choices: accepted(28))
+  tab.click("Record book")
+  expect tab.is_visible("Finish a summer, and it will be written here, storm and all.")
+}
+
+test "each summer is recorded once, however many tabs are open, with the best first" {
+  open_game(choices: accepted(28)).press("t")
+
+  // This saves the last picnic, and no more crops are lost by it.
+  tab = open_game(choices: accepted(26) + [:umbrella, :accept])
+  tab.press("t")
+  tab.press("t")
+  tab.reload()
+  tab.click("Record book")
+  expect tab.texts(css("tbody :is(td, th)")).filter(cell => cell != "") == [
+    "2", "30", "4", "The Last Night Downpour", "5",
+    "1", "29", "4", "The Picnic Downpour", "4",
+  ]
+}
