@@ -22,8 +22,8 @@
 
 html, body { background: var(--linen); }
 h1, h2, h3 { font-family: var(--font-heading); }
-h1, h2, h3, p { margin: 0; }
-dialog { background: var(--paper); color: var(--ink); }
+dialog { background: var(--paper); color: var(--ink); --row-background: var(--paper); --card: var(--paper); }
+dialog h2 { font-size: 1.5rem; }
 
 .hearts { color: var(--heart); white-space: nowrap; }
 

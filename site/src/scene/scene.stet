@@ -5,7 +5,7 @@ import ../rules/weather { rain_on }
 import ../words { storm_units }
 import ./beds { Bed }
 import ./green { Gathering, Keeper }
-import ./sky { Clouds, Flood, Lightning, Rain, SunAndMoon }
+import ./sky { ClearSky, Clouds, Flood, Lightning, Rain }
 import ./umbrella { Umbrella }
 import ./village { Village }
 
@@ -47,7 +47,6 @@ pub view Scene(summer: Summer) {
       <stop class="horizon" offset="1"/>
     </linearGradient>
     <rect width="900" height="280" fill="url(#sky)"/>
-    <SunAndMoon is_night={mood == :night} is_hot={mood == :hot} is_hidden={overhead > 0}/>
     if is_covered and overhead > 0 { <Rain units={overhead} is_stopped={true}/> }
     <Village/>
     if summer.almanac.occasion_on(summer.today()) is some(occasion) {
@@ -62,6 +61,7 @@ pub view Scene(summer: Summer) {
     }
     if falling >= storm_units { <Flood units={falling}/> }
     <rect class="gloom" y="-430" width="900" height="860"/>
+    <ClearSky is_night={mood == :night} is_hot={mood == :hot} is_hidden={overhead > 0}/>
     if overhead >= storm_units and not is_covered { <Lightning/> }
     if falling > 0 { <Rain units={falling} is_stopped={false}/> }
     <Clouds units={overhead}/>

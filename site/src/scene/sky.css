@@ -1,4 +1,4 @@
-.heavens, .wisps { transition: opacity 0.6s; }
+.heavens { transition: opacity 0.6s; }
 .hidden-by-cloud { opacity: 0; }
 .moon { fill: #fffbd8; }
 .sun { fill: #ffd84f; translate: 810px 66px; transition: scale 0.8s, fill 0.8s; }

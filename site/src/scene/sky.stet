@@ -5,11 +5,11 @@ import ./umbrella { is_under_canopy }
 // Spreads the items of a row over 0..span so that they look random, but stay put between draws.
 fn scatter(index: Int, span: Int) -> Int { (index * index * 37 + index * 101) % span }
 
-pub view SunAndMoon(is_night: Bool, is_hot: Bool, is_hidden: Bool) {
+pub view ClearSky(is_night: Bool, is_hot: Bool, is_hidden: Bool) {
   <g class="heavens" class.hidden-by-cloud={is_hidden}>
     if is_night {
       for star in 0..40 {
-        <circle class="moon" cx={star * 23} cy={8 + scatter(star, 173)} r={1 + star % 2}/>
+        <circle class="moon" cx={star * 23} cy={8 + scatter(star, 157)} r={1 + star % 2}/>
       }
       <path class="moon" d="M790 28a36 36 0 1 0 34 50 30 30 0 0 1-34-50Z"/>
     } else {
@@ -19,16 +19,16 @@ pub view SunAndMoon(is_night: Bool, is_hot: Bool, is_hidden: Bool) {
         </g>
         <circle r="33"/>
       </g>
+      <g class="wisps">
+        <Wisp x={130} y={78} size={0.8}/>
+        <Wisp x={310} y={128} size={0.5}/>
+        <Wisp x={620} y={66} size={0.6}/>
+      </g>
     }
   </g>
 }
 
 pub view Clouds(units: Int) {
-  <g class="wisps" class.hidden-by-cloud={units > 0}>
-    <Cloud x={130} y={78} size={0.8}/>
-    <Cloud x={310} y={128} size={0.5}/>
-    <Cloud x={620} y={66} size={0.6}/>
-  </g>
   <g class="cloud-bank" class.lowered={units > 0} class.thundery={units >= storm_units}>
     <g class="far">
       for i in 0..13 {
@@ -43,7 +43,7 @@ pub view Clouds(units: Int) {
   </g>
 }
 
-view Cloud(x: Int, y: Int, size: F64) {
+view Wisp(x: Int, y: Int, size: F64) {
   <path
     transform="translate({x} {y}) scale({size})"
     d="M-48 0a17 17 0 0 1 0-34 25 25 0 0 1 42-16 23 23 0 0 1 39 12 19 19 0 0 1 14 38Z"

@@ -39,7 +39,8 @@ pub view Calendar(summer: Summer) {
     </ol>
     <p class="last-night">
       <Icon name={icons.moon}/>
-      "On the last night the umbrella is put away, and all the rain left in the deck falls at once."
+      "On the last night the umbrella is put away, and all the rain left in the deck falls at once. "
+      "Then the late crops are picked."
     </p>
   </section>
 }

@@ -68,7 +68,7 @@ button:focus-visible { outline: 3px solid var(--sun); outline-offset: 3px; }
 .choice:hover { translate: 0 -3px; }
 .choice strong { padding: 0.6rem 0.3rem; background: var(--rain); color: white; font-size: 1.1rem; }
 .choice-umbrella strong { background: var(--umbrella); }
-.effects { display: grid; gap: 0.15rem; padding: 0.5rem 0.3rem; font-size: 0.85rem; line-height: 1.25; }
+.effects { flex: 1; display: grid; align-content: center; gap: 0.15rem; padding: 0.5rem 0.3rem; font-size: 0.85rem; line-height: 1.25; }
 
 .report {
   flex: 1;

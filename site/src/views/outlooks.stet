@@ -37,7 +37,7 @@ pub view Outlooks(summer: Summer) {
               outlook={outlook}
               condition={if is_comparing { "If you let it rain" } else { "Rain" }}
             >
-              <Icon name={icons.cloud_rain}/>
+              <OutlookIcon outlook={outlook}/>
             </Chance>
           </div>
           if @if_refused.get(i) is some(other) {
@@ -61,6 +61,15 @@ view Heading(almanac: Almanac, day: Int) {
       <p><OccasionIcon occasion={occasion}/>{occasion_name(occasion)}</p>
     }
   </div>
+}
+
+view OutlookIcon(outlook: Outlook) {
+  match (outlook.percent_of_at_least(1), outlook.percent_of_at_least(storm_units)) {
+    (0, _) => <Icon name={icons.sun}/>
+    (_, 25..=100) => <Icon name={icons.cloud_lightning}/>
+    (1..=59, _) => <Icon name={icons.cloud_sun_rain}/>
+    else => <Icon name={icons.cloud_rain}/>
+  }
 }
 
 view Chance(outlook: Outlook, condition: Str, children: view()) {

@@ -5,11 +5,11 @@ import ../record_book { PastSummer }
 
 pub view Records(summers: List<PastSummer>, on.close) {
   live columns = [
-    data_table.column("number", "Summer", numeric: true),
-    data_table.column("hearts", "Hearts", numeric: true),
-    data_table.column("failed_crops", "Failed crops", numeric: true),
-    data_table.column("storm", "Remembered for"),
-    data_table.column("storm_units", "Units", numeric: true),
+    data_table.column("number", "Summer", width: 90, numeric: true),
+    data_table.column("hearts", "Hearts", width: 100, numeric: true),
+    data_table.column("failed_crops", "Failed crops", width: 130, numeric: true),
+    data_table.column("storm", "Remembered for", width: 290),
+    data_table.column("storm_units", "Units", width: 80, numeric: true),
   ]
   live table = data_table.table(
     summers,
@@ -19,7 +19,7 @@ pub view Records(summers: List<PastSummer>, on.close) {
     is_paged: false,
   )
 
-  <dialog.Dialog aria-label="Record book" style.width="44rem" on.close={on.close()}>
+  <dialog.Dialog aria-label="Record book" style.width="48rem" on.close={on.close()}>
     <h2>"The parish record book"</h2>
     if summers.is_empty() {
       <p>"Finish a summer, and it will be written here, storm and all."</p>
