@@ -45,9 +45,24 @@ h2 { font-size: 1.6rem; }
 }
 button:focus-visible { outline: 3px solid var(--sun); outline-offset: 3px; }
 
-.face-up { aspect-ratio: 120 / 168; border-radius: 0.8rem; background: #ffffff12; perspective: 700px; }
+.face-up { position: relative; aspect-ratio: 120 / 168; border-radius: 0.8rem; background: #ffffff12; perspective: 700px; }
 .flip { border-radius: inherit; box-shadow: 0 8px 18px #0006; animation: flip 0.4s ease-out; }
 @keyframes flip { from { transform: translateX(-60%) rotateY(-90deg); } }
+
+.stamp {
+  position: absolute;
+  inset: auto 0 22%;
+  background: var(--umbrella);
+  font: 700 1.1rem/1.6 var(--font-heading);
+  text-align: center;
+  rotate: -8deg;
+}
+.returning { position: absolute; inset: 0; opacity: 0; pointer-events: none; animation: slink 1.3s ease-in-out; }
+@keyframes slink {
+  20%, 40% { opacity: 1; translate: -20% -6%; scale: 1.1; }
+  80% { opacity: 1; }
+  to { opacity: 0; translate: -116% 0; scale: 0.95; }
+}
 
 .choices { flex: 1; display: grid; grid-template-columns: 1fr 1fr; gap: 0.6rem; outline: none; }
 .choice {

@@ -16,6 +16,10 @@ pub view CardTable(summer: Summer, on.move: Move) {
         if summer.card_showing() is some(card) {
           <div class="flip" key={summer.today()}><CardFace card={card}/></div>
         }
+        if summer.played_today() is some(Day { card: :rain(units), choice: :umbrella }) {
+          <span class="stamp">"Refused"</span>
+          <div class="returning" aria-hidden="true"><CardFace card={:rain(units + 1)}/></div>
+        }
       </div>
     </div>
     if summer.stage is :turned(card) {

@@ -20,6 +20,7 @@ test "the umbrella saves the wedding, as its button said it would" {
     == ["Gardens −1", "It goes back as 3", "A lovely wedding ♥♥♥"]
   tab.click("Umbrella up")
   expect tab.has_text(css(".report"), "it's carrying 3 now")
+  expect tab.is_visible("Refused") and tab.count(css(".returning .drop")) == 3
   expect tab.texts(css(".report .news")) == ["A lovely wedding ♥♥♥"]
   expect tab.texts(css(".score li")) == ["3 of 56 hearts", "1 happy event", "0 failed crops"]
   expect tab.is_visible("Monday 1 July")
@@ -30,6 +31,7 @@ test "accepted rain spoils it, as that button said" {
   tab.click("Turn a card")
   expect tab.texts(css("#effects-accept > span")) == ["Gardens +2", "The wedding is drenched"]
   tab.click("Let it rain")
+  expect not tab.is_visible("Refused")
   expect tab.texts(css(".report .news")) == ["The wedding is drenched"]
   expect tab.texts(css(".score li")) == ["0 of 56 hearts", "0 happy events", "0 failed crops"]
 }
