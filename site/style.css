@@ -22,6 +22,7 @@
 
 html, body { background: var(--linen); }
 h1, h2, h3 { font-family: var(--font-heading); }
+:where(h1, h2, h3, p):where(:not(dialog *)) { margin: 0; }
 dialog { background: var(--paper); color: var(--ink); --row-background: var(--paper); --card: var(--paper); }
 dialog h2 { font-size: 1.5rem; }
 

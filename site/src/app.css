@@ -17,3 +17,22 @@ main > div { display: grid; grid-template-columns: minmax(0, 1fr); }
 .ledger-area { grid-area: ledger; }
 .calendar-area { grid-area: calendar; }
 .packet-area { grid-area: packets; }
+
+@media (width < 72rem) {
+  main {
+    grid-template:
+      "scene table" 1fr
+      "gauges table"
+      "forecast forecast"
+      "calendar calendar"
+      "packets ledger" / minmax(0, 1fr) 21rem;
+  }
+}
+
+@media (width < 58rem) {
+  .page { padding: 0 0.6rem 1rem; }
+  main {
+    grid-template: "scene" "table" "gauges" "forecast" "ledger" "calendar" "packets" / minmax(0, 1fr);
+    gap: 0.5rem;
+  }
+}

@@ -41,3 +41,17 @@ test "a first visit can be played, and survives random use" {
   expect tab.is_visible("Umbrella up") and tab.texts(css(".calendar .name")) == calendar
   tab.run_random_steps(80)
 }
+
+test "the page fits a narrow screen, in play and at the end" {
+  set_time_limit(180s)
+  tab = open_game(choices: accepted(26))
+  for keys in [["t"].list(), ["u", "t", "a", "t"].list()] {
+    for key in keys { tab.press(key) }
+    for width in [340, 700, 1000] {
+      tab.resize(width, 800)
+      expect not tab.overflows_horizontally(css("html"))
+    }
+  }
+
+  expect tab.is_visible("Another summer")
+}

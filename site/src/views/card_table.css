@@ -101,3 +101,12 @@ button:focus-visible { outline: 3px solid var(--sun); outline-offset: 3px; }
 .report p { font: italic 1.1rem/1.3 var(--font-heading); }
 .news { color: var(--good); font-weight: 700; }
 .news.bad { color: var(--bad); }
+
+@media (width < 72rem) {
+  .card-table { gap: 0.5rem; padding: 0.7rem; }
+  h2 { font-size: 1.25rem; }
+  .cards { grid-template-columns: repeat(2, minmax(0, 6.6rem)); }
+  .deck span { font-size: 0.8rem; }
+  .choices, .report:not(:empty) { min-height: 7.5rem; }
+  .report p { font-size: 1rem; }
+}

@@ -21,6 +21,10 @@ svg { display: block; width: 100%; max-width: 14rem; overflow: visible; }
 .needle text { fill: white; font-size: 12px; font-weight: 700; text-anchor: middle; }
 .wilted .needle { fill: var(--bad); }
 
+@media (40rem <= width < 72rem) {
+  .limit { font-size: 13.5px; }
+}
+
 @media (width < 40rem) {
   .gauges { grid-template-columns: repeat(2, minmax(0, 1fr)); }
 }

@@ -13,7 +13,7 @@ const gauge_width = (highest_mark - lowest_mark) * unit_width
 
 pub view Gauges(summer: Summer) {
   previews = if summer.stage is :turned(_) {
-    Choice.all.map(choice => (choice, summer.after(choice).beds()))
+    Choice.all.map(choice => (choice, (copy summer).after(choice).beds()))
   } else {
     []
   }

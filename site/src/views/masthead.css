@@ -6,3 +6,15 @@ h1 :global(svg) { color: var(--umbrella); rotate: -12deg; }
 .score b::before { content: "♥ " / ""; }
 .tools { display: flex; margin-left: auto; }
 .tools button { color: inherit; }
+
+@media (width < 72rem) {
+  .tools span { display: none; }
+}
+
+@media (width < 52rem) {
+  header { gap: 0; padding: 0.3rem 0; }
+  h1 { font-size: 1.2rem; }
+  .tools button { padding-inline: 0.55rem; }
+  .score { order: 1; justify-content: space-between; gap: 0.3rem; width: 100%; font-size: 0.8rem; }
+  .score b { font-size: 1.1rem; }
+}

@@ -21,8 +21,11 @@ h3 { font-size: 1rem; line-height: 1.2; }
 .storm-risk { color: var(--storm); font-weight: 700; }
 
 .comparing .percent { font-size: 1.05rem; }
-.forecast:not(.comparing) .chance { gap: 0.3rem; font-size: 0.85rem; }
-.forecast:not(.comparing) .percent { width: 100%; }
+
+@media (width >= 40rem) {
+  .forecast:not(.comparing) .chance { gap: 0.3rem; font-size: 0.85rem; }
+  .forecast:not(.comparing) .percent { width: 100%; }
+}
 
 @media (width < 40rem) {
   ol { grid-template-columns: 1fr; margin: 0; }
