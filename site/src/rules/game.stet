@@ -32,6 +32,8 @@ pub fn Game.new(take almanac: Almanac, shuffle_seed: Int) -> Game {
 
 // Turns the next day's card. After the last day, it lets all the remaining rain fall instead.
 pub fn Game.turn(edit self) {
+  claim @summer.stage is not :face_down
+
   // Turning again can't skip a card.
   claim if old @summer.stage is not :face_down { identical(self, old self) }
   claim @summer.diary == old @summer.diary and @summer.almanac == old @summer.almanac
@@ -47,7 +49,7 @@ pub fn Game.turn(edit self) {
 pub fn Game.choose(edit self, choice: Choice) {
   // Any card can be accepted or refused, and the diary records just what happened.
   claim if old @summer.stage is :turned(card) {
-    @summer.diary == old @summer.diary + [Day { card, choice }]
+    @summer.diary == old @summer.diary + [Day { card, choice }] and @summer.stage is :face_down
   } else {
     identical(self, old self)
   }
