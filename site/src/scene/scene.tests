@@ -37,3 +37,11 @@ test "the day's event is on the green, with its hearts if it went well" {
   expect open_game(choices: [:accept]).count(css(".at-wedding.is-spoiled")) == 1
   expect open_game(choices: accepted(3)).count(css(".gathering")) == 0
 }
+
+test "a storm floods the green only once it's let fall" {
+  tab = open_game(choices: accepted(19) + refused(7))
+  tab.click("Turn a card")
+  expect tab.count(css(".lightning")) == 1 and tab.count(css(".flood")) == 0
+  tab.click("Let it rain")
+  expect tab.count(css(".flood")) == 1
+}

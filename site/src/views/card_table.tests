@@ -23,7 +23,7 @@ test "the umbrella saves the wedding, as its button said it would" {
   expect tab.is_visible("Refused") and tab.count(css(".returning .drop")) == 3
   expect tab.texts(css(".report .news")) == ["A lovely wedding ♥♥♥"]
   expect tab.texts(css(".score li")) == ["3 of 56 hearts", "1 happy event", "0 failed crops"]
-  expect tab.is_visible("Monday 1 July")
+  expect tab.is_visible("Monday 1 July") and tab.is_visible("Wedding needs a dry day")
 }
 
 test "accepted rain spoils it, as that button said" {

@@ -38,4 +38,6 @@ test "a bed is planted again on the morning after its harvest" {
   tab.click("Turn a card")
   expect tab.texts(css(".bed-0 .state")) == ["Ripe after the last night"]
   expect tab.texts(css(".needle")) == ["12", "14", "14", "14"]
+  expect [0, 1].filter_map(bed => tab.attribute(css(".bed-{bed} .if-accept"), "cx"))
+    == ["96", "108"]
 }

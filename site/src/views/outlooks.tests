@@ -23,6 +23,9 @@ test "a rain card has a forecast for each choice" {
 
   // To make 6, it has to go under one card (1/3), and between the 2 and a 1 (4/30).
   expect tab.texts(css(".refused .storm-risk"))[0] == "4% storm"
+  bar = ".forecast li:first-child .refused .bar"
+  expect tab.attribute(css("{bar} .rain"), "style")?.contains("50%") == true
+  expect tab.attribute(css("{bar} .storm"), "style")?.contains("4%") == true
 }
 
 test "the last night is forecast once it's near" {
