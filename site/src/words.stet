@@ -14,7 +14,7 @@ pub fn long_date(day: Int) -> Text {
 }
 
 pub fn short_date(day: Int) -> Text {
-  if day == last_night { return "Last night" }
+  if day == last_night { return long_date(day) }
   "{weekdays[day % days_in_week].first_bytes(3)} {day + 1}"
 }
 

@@ -63,6 +63,7 @@ view Deck(summer: Summer, on.turn) {
 
 view Option(summer: Summer, card: Card, choice: Choice, on.pick) {
   label = choice_label(card, choice)
+  later = summer.after(choice)
 
   <button
     class="plain choice choice-{choice.name}"
@@ -74,9 +75,10 @@ view Option(summer: Summer, card: Card, choice: Choice, on.pick) {
     <span class="effects" id="effects-{choice.name}">
       <span>"Gardens {signed(Day { card, choice }.sky().water())}"</span>
       if choice is :umbrella and card is :rain(units) {
-        <span>"It goes back as {units + 1}"</span>
+        fate = if later.has_days_left() { "goes back" } else { "falls tonight" }
+        <span>"It {fate} as {units + 1}"</span>
       }
-      <NewsLines summer={summer.after(choice)}/>
+      <NewsLines summer={later}/>
     </span>
   </button>
 }

@@ -67,3 +67,9 @@ test "pressing the deck twice turns one card and chooses nothing" {
   tab.click("Let it shine")
   expect tab.is_focused("Turn a card")
 }
+
+test "on the last day, the umbrella's button warns that it only buys a few hours" {
+  tab = open_game(choices: accepted(19) + refused(8))
+  tab.click("Turn a card")
+  expect tab.is_visible("It falls tonight as 18")
+}

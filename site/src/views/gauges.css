@@ -1,5 +1,5 @@
 .gauges { display: grid; grid-template-columns: repeat(4, minmax(0, 1fr)); gap: 0.5rem; margin: 0; padding: 0; list-style: none; }
-li.panel { padding: 0.5rem 0.8rem; }
+li.panel { display: grid; grid-template-rows: auto 1fr auto; padding: 0.5rem 0.8rem; }
 li.wilted { background: #e4d9c2; }
 h3 { font-size: 1.05rem; line-height: 1.2; text-transform: capitalize; }
 .state { color: var(--faded-ink); font-size: 0.78rem; }

@@ -3,7 +3,7 @@
 .refused { --tone: var(--umbrella); }
 b { color: var(--tone); }
 
-ol { display: grid; grid-template-columns: repeat(5, minmax(0, 1fr)); margin: 0 -0.7rem; padding: 0; list-style: none; }
+ol { display: grid; grid-template-columns: repeat(auto-fit, minmax(18%, 1fr)); margin: 0 -0.7rem; padding: 0; list-style: none; }
 li { display: grid; grid-template-rows: 2.4rem; grid-auto-rows: 1fr; gap: 0.1rem; padding: 0 0.7rem; }
 li + li { border-left: 1px solid var(--rule); }
 

@@ -31,7 +31,7 @@ test "a rain card has a forecast for each choice" {
 test "the last night is forecast once it's near" {
   tab = open_game(choices: accepted(26))
   tab.click("Turn a card")
-  expect tab.texts(css(".forecast h3")) == ["Sun 28", "Last night"]
+  expect tab.texts(css(".forecast h3")) == ["Sun 28", "The last night"]
   expect tab.texts(css(".accepted .amount")) == ["dry", "dry"]
   expect tab.texts(css(".refused .amount")) == ["dry", "+5"]
 }
