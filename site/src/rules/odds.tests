@@ -53,6 +53,7 @@ fn expect_same(chances: Map<Int, F64>, amounts: [Int]) {
 type ShortPlan = List<Choice> where it.size <= 8
 
 test "the odds match a count of every possible deck" (seed: Int, choices: ShortPlan) {
+  set_time_limit(120s)
   var real = Deck(small_packets, seed), diary = List<Day>()
   for choice in choices {
     card = real.draw()

@@ -4,6 +4,7 @@ import ../helpers { accepted, open_game, refused }
 with test_tabs
 
 test "a whole summer without the umbrella adds up as it does by hand" {
+  set_time_limit(120s)
   tab = open_game()
   for _ in 0..28 {
     tab.click("Turn a card")

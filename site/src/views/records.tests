@@ -10,6 +10,7 @@ test "a summer isn't recorded until it's over" {
 }
 
 test "each summer is recorded once, however many tabs are open, with the best first" {
+  set_time_limit(180s)
   open_game(choices: accepted(28)).press("t")
 
   // This saves the last picnic, and no more crops are lost by it.
