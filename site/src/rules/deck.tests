@@ -39,3 +39,35 @@ test "each depth is about as likely as the others" {
   expect times[1..4].sum() == 900
   expect times[1..4].all(count => 255 < count < 345)
 }
+
+// If one of these said anything about another, the forecast would be wrong, and what a player had
+// seen would give away what they hadn't.
+test "the packets' orders and the depths of two refusals don't depend on each other" {
+  var times = Map<List<Card>, Int>()
+  for seed in 0..7200 {
+    pair: List<Card> = [:sun, :scorcher]
+    var deck = Deck([pair, pair], seed)
+    var seen = copy deck.cards
+    for _ in 0..2 {
+      deck.cards = List.filled(3, Card.sun)
+      deck.take_back(1)
+      seen.extend(deck.cards)
+    }
+
+    times.get_or_insert(seen, 0) += 1
+  }
+
+  // Each outcome is expected 200 times, give or take 14.
+  expect times.size == 2 * 2 * 3 * 3
+  expect times.all((_, count) => 150 < count < 250)
+}
+
+test "each order of a packet is about as likely as the others" {
+  var times = Map<List<Card>, Int>()
+  for seed in 0..4800 {
+    times.get_or_insert(Deck([[:sun, :scorcher, :rain(1), :rain(2)]], seed).cards, 0) += 1
+  }
+
+  expect times.size == 24
+  expect times.all((_, count) => 150 < count < 250)
+}

@@ -1,6 +1,6 @@
 // A game joins what the player has seen to the deck that they can't see.
 import ./almanac { Almanac, days_in_summer }
-import ./deck { Deck }
+import ./deck { Deck, is_dealt_from, is_slipped_in }
 import ./summer { Summer }
 import ./weather { Choice, Day, is_refusal, rain_on, rainfall }
 
@@ -26,6 +26,8 @@ pub type Game { pub readonly summer: Summer, deck: Deck }
   }
 
 pub fn Game.new(take almanac: Almanac, shuffle_seed: Int) -> Game {
+  claim is_dealt_from(result.deck.order(), result.summer.almanac.packets())
+
   deck = Deck(almanac.packets(), shuffle_seed)
   Game { summer: Summer { almanac }, deck }
 }
@@ -37,6 +39,14 @@ pub fn Game.turn(edit self) {
   // Turning again can't skip a card.
   claim if old @summer.stage is not :face_down { identical(self, old self) }
   claim @summer.diary == old @summer.diary and @summer.almanac == old @summer.almanac
+
+  // Each day's card is the top one, and the others stay as they were.
+  claim if old @summer.stage is :face_down and @summer.diary.size < days_in_summer {
+    match old @deck.order().first() {
+      some(top) => @summer.stage == :turned(top) and @deck.order() == (old @deck.order())[1..]
+      none => @summer.stage == :turned(:sun) and @deck.order().is_empty()
+    }
+  }
 
   if @summer.stage is not :face_down { return }
   @summer.stage = if @summer.has_days_left() {
@@ -56,7 +66,9 @@ pub fn Game.choose(edit self, choice: Choice) {
 
   // Refused rain goes back exactly one unit larger, and nothing else ever goes back.
   claim if choice is :umbrella and old @summer.stage is :turned(:rain(units)) {
-    @deck.rain() == old @deck.rain() + units + 1
+    @deck.rain() == old @deck.rain() + units + 1 and any depth in 1..=3 {
+      is_slipped_in(@deck.order(), old @deck.order(), units + 1, depth)
+    }
   } else {
     identical(@deck, old @deck)
   }
