@@ -50,8 +50,21 @@ pub fn grow(planting: Planting, changes: [Int]) -> Garden {
     result.water == water_after(planting, changes, end - 1)
   }
 
+  // A wilted crop stays as it was on the first day that it reached a limit.
+  claim every day in planting.first_day..end {
+    if not (dry < water_after(planting, changes, day) < wet)
+        and (every earlier in planting.first_day..day {
+          dry < water_after(planting, changes, earlier) < wet
+        }) {
+      result.water == water_after(planting, changes, day)
+    }
+  }
+
+  claim if end <= planting.first_day { result.water == first_water }
+
   // Nobody is cheated of a crop that they kept alive to its last day.
   claim (result.health is :picked) == (not result.is_wilted() and changes.size > planting.last_day)
+  claim (result.health is :unplanted) == (changes.size < planting.first_day)
   claim result.planting == planting
 
   var water = first_water
@@ -64,4 +77,14 @@ pub fn grow(planting: Planting, changes: [Int]) -> Garden {
 
   is_ripe = changes.size > planting.last_day
   Garden { planting, water, health: if is_ripe { :picked } else { :growing } }
+}
+
+// Once a crop has wilted or been picked, no later weather changes it.
+pub proof fn ending_is_final(planting: Planting, changes: [Int], days: Int) {
+  require 0 <= days <= changes.size
+
+  claim if grow(planting, changes[..days]) returns then
+      and then.health is :picked | :parched | :drowned {
+    if grow(planting, changes) returns now { now == then }
+  }
 }

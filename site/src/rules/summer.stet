@@ -35,20 +35,60 @@ pub fn Summer.rain_in_deck(self) -> Int {
   @rain_dealt() + @refusals() - @rain_fallen() - in_hand
 }
 
+// What a day does to the gardens, as the rules put it. This is kept apart from the code's own sums.
+spec fn water_by_the_rules(day: Day) -> Int {
+  match (day.choice, day.card) {
+    (:umbrella, _) => -1
+    (:accept, :sun) => -2
+    (:accept, :scorcher) => -3
+    (:accept, :rain(units)) => units
+  }
+}
+
+// Each day that has been played, once and in order, and then the last night if it has come.
+spec fn Summer.real_weather(self) -> [Int] {
+  days = @diary.map(water_by_the_rules)
+  if @stage is :over(last_rain) { days + [last_rain] } else { days }
+}
+
 // The water that each day so far, and then the last night, added to the gardens.
 fn Summer.water_by_day(self) -> List<Int> {
+  claim result == @real_weather()
+
   var changes = @diary.map(day => day.sky().water())
   if @stage is :over(last_rain) { changes.push(last_rain) }
   changes
 }
 
 pub fn Summer.gardens(self) -> List<Garden> {
+  claim result.size == @almanac.plantings.size
+  claim every i, planting in @almanac.plantings { result[i] == grow(planting, @real_weather()) }
+
   changes = @water_by_day()
   @almanac.plantings.map(planting => grow(planting, changes))
 }
 
 // The crops that wilted or were picked on a day that has been played.
 pub fn Summer.gardens_ended_on(self, day: Int) -> List<Garden> {
+  require 0 <= day < @diary.size + if @stage is :over(_) { 1 } else { 0 }
+
+  // Each was growing that morning, and is as the day's weather left it. None is left out.
+  spec morning = @real_weather()[..day]
+  spec evening = @real_weather()[..day + 1]
+  claim every garden in result {
+    @almanac.plantings.has(garden.planting)
+      and grow(garden.planting, morning).health is :growing
+      and garden == grow(garden.planting, evening)
+      and garden.health is not :growing
+  }
+
+  claim every planting in @almanac.plantings {
+    if grow(planting, morning).health is :growing
+        and grow(planting, evening).health is not :growing {
+      result.has(grow(planting, evening))
+    }
+  }
+
   changes = @water_by_day()
   @almanac.plantings
     .filter(planting => grow(planting, changes[..day]).health == :growing)
@@ -134,5 +174,9 @@ pub fn Summer.card_showing(self) -> Card? {
 
 // The crops that are in the beds today, from left to right.
 pub fn Summer.beds(self) -> List<Garden> {
+  claim every garden in result { garden == grow(garden.planting, @real_weather()) }
+  claim result.map(garden => garden.planting)
+    == @almanac.plantings.filter(planting => planting.first_day <= @today() <= planting.last_day)
+
   @gardens().filter(garden => garden.planting.first_day <= @today() <= garden.planting.last_day)
 }
