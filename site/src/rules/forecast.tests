@@ -36,6 +36,12 @@ test "a long shot is neither 0% nor 100%" {
   expect (outlook.percent_of_at_least(1), outlook.percent_of_at_least(9)) == (99, 1)
 }
 
+test "a percentage is the nearest to the odds, and 100 for a certainty" {
+  chances = Map.of([(0, 0.334), (1, 0.162), (9, 0.504)], it => it)
+  expect [0, 1, 2, 9, 10].map(least => Outlook { day: 0, chances }.percent_of_at_least(least))
+    == [100, 67, 50, 50, 0]
+}
+
 test "what really comes was never ruled out" {
   seed = each(0..12)
   var game = Game(Almanac(seed), seed)
@@ -51,5 +57,24 @@ test "what really comes was never ruled out" {
     expect next.day == day and next.chances.has(rain)
     expect (next.chances.values().sum() - 1.0).abs() < 1e-9
     game.choose(if day % (1 + seed % 4) == 0 { :umbrella } else { :accept })
+  }
+}
+
+type DaysPlayed = Int where 0 <= it <= 28
+
+test "none of the five days rules out what comes" (seed: Int, plan: u32, days: DaysPlayed) {
+  set_time_limit(120s)
+  var game = Game(Almanac(seed), seed)
+  for day in 0..days {
+    game.turn()
+    game.choose(if (plan >> day) & 1 == 1 { :accept } else { :umbrella })
+  }
+
+  for outlook in forecast(game.summer) {
+    game.turn()
+    game.choose(:accept)
+    expect outlook.chances.has(game.summer.rain_by_day()[outlook.day])
+    expect outlook.chances.all((_, chance) => chance > 0.0)
+    expect (outlook.chances.values().sum() - 1.0).abs() < 1e-9
   }
 }

@@ -1,6 +1,9 @@
 // A slow model, which lists every whole deck that could have been dealt, with every place that each
 // refused shower could have gone. Those are all equally likely, so it only has to count them.
+import ./almanac { Almanac }
 import ./deck { Deck }
+import ./forecast { forecast }
+import ./game { Game }
 import ./weather { Choice }
 
 const small_packets: List<List<Card>> = [
@@ -30,8 +33,7 @@ fn slip_in(take cards: List<Card>, grown: Int, depth: Int) -> List<Card> {
   cards
 }
 
-fn decks_after(diary: [Day]) -> List<List<Card>> {
-  var decks = orders(small_packets[0]).flat_map(top => orders(small_packets[1]).map(it => top + it))
+fn decks_after(take decks: List<List<Card>>, diary: [Day]) -> List<List<Card>> {
   for day in diary {
     decks.retain(cards => (cards.first() else :sun) == day.card)
     decks = decks.map(cards => cards[min(1, cards.size)..].list())
@@ -61,10 +63,36 @@ test "the odds match a count of every possible deck" (seed: Int, choices: ShortP
     if choice == :umbrella and card is :rain(units) { real.take_back(units) }
   }
 
-  decks = decks_after(diary)
+  dealt = orders(small_packets[0]).flat_map(top => orders(small_packets[1]).map(it => top + it))
+  decks = decks_after(dealt, diary)
   var odds = Odds(small_packets, diary)
   for ahead in 0..5 {
     expect_same(odds.rain_left(), decks.map(cards => cards[min(ahead, cards.size)..].sum(rain_on)))
     expect_same(odds.pass_day(), decks.map(cards => rain_on(cards.get(ahead) else :sun)))
+  }
+}
+
+type LastWeek = List<Choice> where it.size <= 7
+
+// If the first three weeks are accepted, only one packet is left, which is few enough to count.
+test "the real forecast matches a count for the last week and night" (seed: Int, plan: LastWeek) {
+  set_time_limit(120s)
+  var game = Game(Almanac(seed), seed)
+  for choice in List.filled(21, Choice.accept) + plan {
+    game.turn()
+    game.choose(choice)
+  }
+
+  decks = decks_after(orders(game.summer.almanac.packets()[3]), game.summer.diary[21..])
+  outlooks = forecast(game.summer)
+  expect outlooks.size == min(5, 8 - plan.size)
+  for ahead, outlook in outlooks {
+    amounts = decks.map(cards => if plan.size + ahead == 7 {
+      cards[min(ahead, cards.size)..].sum(rain_on)
+    } else {
+      rain_on(cards.get(ahead) else :sun)
+    })
+
+    expect_same(outlook.chances, amounts)
   }
 }
