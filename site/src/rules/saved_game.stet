@@ -3,6 +3,8 @@
 import json { Json }
 import ./almanac { Almanac }
 import ./game { Game }
+import ./summer { Summer }
+import ./weather { Day }
 
 pub type Move = turn | accept | umbrella
 pub Move is Json
@@ -11,21 +13,68 @@ pub Move is Json
 pub data SavedGame { almanac_seed: Int, shuffle_seed: Int, moves: List<Move> = [] }
 pub SavedGame is Json
 
-pub fn SavedGame.replay(self) -> Game {
-  var game = Game(Almanac(@almanac_seed), @shuffle_seed)
-  for move in @moves {
-    match move {
-      :turn => game.turn()
-      :accept => game.choose(:accept)
-      :umbrella => game.choose(:umbrella)
-    }
+spec fn is_in_turn(summer: Summer, move: Move) -> Bool {
+  if move is :turn { summer.stage is :face_down } else { summer.stage is :turned(_) }
+}
+
+// Whether the player sees just this move made, with the days before it left as they were.
+spec fn is_played(was: Summer, move: Move, now: Summer) -> Bool {
+  now.almanac == was.almanac and match (was.stage, move) {
+    (:face_down, :turn) => now.diary == was.diary and now.stage is not :face_down
+    (:turned(card), :accept) =>
+      now.diary == was.diary + [Day { card, choice: :accept }] and now.stage is :face_down
+    (:turned(card), :umbrella) =>
+      now.diary == was.diary + [Day { card, choice: :umbrella }] and now.stage is :face_down
+    else => false
+  }
+}
+
+fn after(take game: Game, move: Move) -> Game {
+  claim if is_in_turn(old game.summer, move) {
+    is_played(old game.summer, move, result.summer)
+  } else {
+    identical(result, old game)
+  }
+
+  match move {
+    :turn => game.turn()
+    :accept => game.choose(:accept)
+    :umbrella => game.choose(:umbrella)
   }
 
   game
 }
 
+// What comes of making these moves, once each and in order.
+spec fn after_all(start: Game, moves: [Move]) -> Game {
+  last = moves.last() else return start
+  after(after_all(start, moves[..moves.size - 1]), last)
+}
+
+pub fn SavedGame.replay(self) -> Game {
+  claim identical(result, after_all(Game(Almanac(@almanac_seed), @shuffle_seed), @moves))
+
+  var game = Game(Almanac(@almanac_seed), @shuffle_seed)
+  for move in @moves { game = after(game, move) }
+  game
+}
+
 // A move that's out of turn is left out.
 pub fn SavedGame.add(edit self, move: Move) {
+  spec was = (old self).replay()
+  claim if is_in_turn(was.summer, move) {
+    @moves == old @moves + [move] and identical(self, SavedGame { ..old self, moves: @moves })
+  } else {
+    identical(self, old self)
+  }
+
+  // When the game is next loaded, it's as it was, but for this move.
+  claim if is_in_turn(was.summer, move) {
+    if @replay() returns now {
+      identical(now, after(was, move)) and is_played(was.summer, move, now.summer)
+    }
+  }
+
   is_allowed = match @replay().summer.stage {
     :face_down => move == :turn
     :turned(_) => move != :turn
@@ -33,6 +82,11 @@ pub fn SavedGame.add(edit self, move: Move) {
   }
 
   if is_allowed { @moves.push(move) }
+}
+
+// What's written to the browser's storage reads back as the same game.
+pub proof fn save_reads_back(saved: SavedGame) {
+  claim json.try_decode<SavedGame>(json.encode(saved)) == saved
 }
 
 test "moves that are out of turn aren't saved" {
