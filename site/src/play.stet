@@ -15,9 +15,9 @@ pub live past_summers = @record_book.value.summers
 fn new_seed() -> Int { Random.below(seed_count) }
 
 pub fn make(move: Move) {
-  if @summer.stage is :over(_) { return }
-  @saved.change(it => it.add(move))
-  if @summer.stage is :over(_) {
+  seen = copy @saved.value
+  is_kept = @saved.change(it => it.add(move, seen))
+  if is_kept and @summer.stage is :over(_) {
     finished = @summer
     @record_book.change(it => it.add(finished))
   }

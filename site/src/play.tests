@@ -1,5 +1,7 @@
-import test_tabs { css, open_tab }
-import ./helpers { open_game }
+import json
+import test_tabs { BrowserTab, css, open_tab }
+import ./helpers { accepted, open_game }
+import ./rules/saved_game { Move, SavedGame }
 
 with test_tabs
 
@@ -35,4 +37,28 @@ test "the game goes on when it can't be saved" {
   tab.click("Turn a card")
   tab.click("Umbrella up")
   expect tab.texts(css(".score b")) == ["3"]
+}
+
+// Another tab makes these moves while this one is frozen, and so doesn't hear of them.
+fn play_unheard(tab: BrowserTab, moves: [Move]) {
+  var newest = json.decode<SavedGame>(tab.stored(:local, "game") else panic("nothing is saved"))
+  newest.moves.extend(moves)
+  tab.store(:local, "game", json.encode(newest), is_heard: false)
+}
+
+test "a tab that has fallen behind catches up, and doesn't choose for a card that it never showed" {
+  tab = open_game()
+  tab.click("Turn a card")
+  play_unheard(tab, [:accept, :turn])
+  tab.click("Umbrella up")
+  expect tab.is_visible("Tuesday 2 July") and tab.count(css(".sheltered")) == 0
+  tab.click("Umbrella up")
+  expect tab.count(css(".day-2 .sheltered")) == 1
+}
+
+test "a tab that has fallen behind doesn't record a summer that another tab finished" {
+  tab = open_game(choices: accepted(28))
+  play_unheard(tab, [:turn])
+  tab.click("Face the last night")
+  expect tab.is_visible("Another summer") and tab.stored(:local, "records") is none
 }

@@ -59,17 +59,20 @@ pub fn SavedGame.replay(self) -> Game {
   game
 }
 
-// A move that's out of turn is left out.
-pub fn SavedGame.add(edit self, move: Move) {
+// `seen` is the game that the player was looking at. If another tab has played on since, the move
+// was meant for a different card. Such a move is left out, as is one that's out of turn. Returns
+// whether it was kept.
+pub fn SavedGame.add(edit self, move: Move, seen: SavedGame) -> Bool {
   spec was = (old self).replay()
-  claim if is_in_turn(was.summer, move) {
+  claim result == (old self == seen and is_in_turn(was.summer, move))
+  claim if result {
     @moves == old @moves + [move] and identical(self, SavedGame { ..old self, moves: @moves })
   } else {
     identical(self, old self)
   }
 
   // When the game is next loaded, it's as it was, but for this move.
-  claim if is_in_turn(was.summer, move) {
+  claim if result {
     if @replay() returns now {
       identical(now, after(was, move)) and is_played(was.summer, move, now.summer)
     }
@@ -81,7 +84,9 @@ pub fn SavedGame.add(edit self, move: Move) {
     :over(_) => false
   }
 
-  if is_allowed { @moves.push(move) }
+  if not is_allowed or self != seen { return false }
+  @moves.push(move)
+  true
 }
 
 // What's written to the browser's storage reads back as the same game.
@@ -91,6 +96,6 @@ pub proof fn save_reads_back(saved: SavedGame) {
 
 test "moves that are out of turn aren't saved" {
   var saved = SavedGame { almanac_seed: 1, shuffle_seed: 1 }
-  for move in [Move.accept, :turn, :turn, :umbrella, :accept] { saved.add(move) }
+  for move in [Move.accept, :turn, :turn, :umbrella, :accept] { _ = saved.add(move, copy saved) }
   expect saved.moves == [:turn, :umbrella]
 }
