@@ -62,3 +62,32 @@ test "a tab that has fallen behind doesn't record a summer that another tab fini
   tab.click("Face the last night")
   expect tab.is_visible("Another summer") and tab.stored(:local, "records") is none
 }
+
+// These try each move with a card face down, with one face up, and once two last days are over.
+const presses: List<Move> = [
+  :accept, :umbrella, :turn, :turn, :umbrella, :turn, :accept, :turn, :accept, :umbrella, :turn,
+]
+
+// The proofs stop at `SavedGame.add`. This follows each move there from its key or its button.
+test "just the moves in turn are saved, each as it was made" {
+  set_time_limit(120s)
+  earlier = accepted(each(0, 26))
+  by_key = each(true, false)
+  tab = open_game(choices: earlier)
+  var kept = earlier.flat_map(choice => [Move.turn, choice])
+  for move in presses {
+    is_in_turn = kept.size <= 2 * 28 and (move == :turn) == (kept.size % 2 == 0)
+    (key, button) = match move {
+      :turn => ("t", ".deck")
+      :accept => ("a", ".choice-accept")
+      :umbrella => ("u", ".choice-umbrella")
+    }
+
+    if by_key or not is_in_turn { tab.press(key) } else { tab.click(css(button)) }
+    if is_in_turn { kept.push(move) }
+    expect tab.stored(:local, "game")
+      == json.encode(SavedGame { almanac_seed: 1, shuffle_seed: 1, moves: kept })
+    expect tab.count(css(".calendar .past")) == kept.size / 2
+    expect tab.count(css(".sheltered")) == kept.count(it => it == :umbrella)
+  }
+}
