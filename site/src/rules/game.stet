@@ -27,6 +27,7 @@ pub type Game { pub readonly summer: Summer, deck: Deck }
 
 pub fn Game.new(take almanac: Almanac, shuffle_seed: Int) -> Game {
   claim is_dealt_from(result.deck.order(), result.summer.almanac.packets())
+  claim identical(result.summer, Summer { almanac: old almanac })
 
   deck = Deck(almanac.packets(), shuffle_seed)
   Game { summer: Summer { almanac }, deck }
@@ -38,7 +39,7 @@ pub fn Game.turn(edit self) {
 
   // Turning again can't skip a card.
   claim if old @summer.stage is not :face_down { identical(self, old self) }
-  claim @summer.diary == old @summer.diary and @summer.almanac == old @summer.almanac
+  claim identical(@summer, Summer { ..old @summer, stage: @summer.stage })
 
   // Each day's card is the top one, and the others stay as they were.
   claim if old @summer.stage is :face_down and @summer.diary.size < days_in_summer {
@@ -63,6 +64,8 @@ pub fn Game.choose(edit self, choice: Choice) {
   } else {
     identical(self, old self)
   }
+
+  claim identical(@summer, Summer { ..old @summer, diary: @summer.diary, stage: @summer.stage })
 
   // Refused rain goes back exactly one unit larger, and nothing else ever goes back.
   claim if choice is :umbrella and old @summer.stage is :turned(:rain(units)) {

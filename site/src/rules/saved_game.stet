@@ -2,9 +2,12 @@
 // that was edited by hand gives a game that keeps the rules.
 import json { Json }
 import ./almanac { Almanac }
+import ./forecast { forecast }
 import ./game { Game }
 import ./summer { Summer }
-import ./weather { Day }
+import ./weather { Card, Day }
+
+part secrecy
 
 pub type Move = turn | accept | umbrella
 pub Move is Json
@@ -19,7 +22,7 @@ spec fn is_in_turn(summer: Summer, move: Move) -> Bool {
 
 // Whether the player sees just this move made, with the days before it left as they were.
 spec fn is_played(was: Summer, move: Move, now: Summer) -> Bool {
-  now.almanac == was.almanac and match (was.stage, move) {
+  identical(now, Summer { ..was, diary: now.diary, stage: now.stage }) and match (was.stage, move) {
     (:face_down, :turn) => now.diary == was.diary and now.stage is not :face_down
     (:turned(card), :accept) =>
       now.diary == was.diary + [Day { card, choice: :accept }] and now.stage is :face_down
@@ -51,10 +54,17 @@ spec fn after_all(start: Game, moves: [Move]) -> Game {
   after(after_all(start, moves[..moves.size - 1]), last)
 }
 
-pub fn SavedGame.replay(self) -> Game {
-  claim identical(result, after_all(Game(Almanac(@almanac_seed), @shuffle_seed), @moves))
+fn dealt(saved: SavedGame) -> Game {
+  claim identical(result, Game(Almanac(saved.almanac_seed), saved.shuffle_seed))
+  claim identical(result.summer, Summer { almanac: Almanac(saved.almanac_seed) })
 
-  var game = Game(Almanac(@almanac_seed), @shuffle_seed)
+  Game(Almanac(saved.almanac_seed), saved.shuffle_seed)
+}
+
+pub fn SavedGame.replay(self) -> Game {
+  claim identical(result, after_all(dealt(self), @moves))
+
+  var game = dealt(self)
   for move in @moves { game = after(game, move) }
   game
 }
