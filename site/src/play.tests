@@ -91,3 +91,15 @@ test "just the moves in turn are saved, each as it was made" {
     expect tab.count(css(".sheltered")) == kept.count(it => it == :umbrella)
   }
 }
+
+test "the shuffle has a seed of its own, so the calendar says nothing about it" {
+  tab = open_tab("/")
+  var seeds = List<Int>()
+  for steps in [["Turn a card"].list(), ["New summer", "Give up"].list()] {
+    for step in steps { tab.click(step) }
+    game = json.decode<SavedGame>(tab.stored(:local, "game") else panic("nothing is saved"))
+    seeds.extend([game.almanac_seed, game.shuffle_seed])
+  }
+
+  expect Set.of(seeds).size == 4
+}
