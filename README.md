@@ -8,7 +8,7 @@ It's written in Stet, whose pages are experimental. It has only been tried in Ch
 
     stet run --watch    # serves the page, and prints its address
     stet prove          # proves the claims
-    stet test           # runs the tests
+    stet test           # runs the tests. With --scripts, it runs test/ too, which needs Python 3.10
     stet release        # writes the site to site/dist
 
 ## The rules
@@ -21,22 +21,32 @@ It's written in Stet, whose pages are experimental. It has only been tried in Ch
 - **Gardens** start with 12 units of water. Rain adds its size, sunshine takes 2 and a scorcher takes 3. Any day under the umbrella takes 1, and a dry card that's refused is discarded. A crop wilts for good on reaching either of its printed limits, and earns 3 hearts if it lives to be picked.
 - **Events** earn 1 to 3 hearts. Duck races need rain, and the rest need a dry day.
 - **The forecast** gives the odds for someone with a perfect memory, supposing that no more rain is refused. Playing a calendar again always reshuffles the deck.
+- **Tabs** share one game. If one has missed another's moves, its next move only brings it up to date, since it was chosen for a different card.
 
 ## What's proved
 
-These hold for every game, in any call that returns. The claims are in site/src/rules.
+These hold for every game, in any call that returns. The claims are in site/src/rules, and each line ends with where its proof stops.
 
-- **Rain never vanishes.** What was dealt, plus one unit for each refusal, always equals what has fallen, is face up or is in the deck. By the end, none is in the deck. The ledger's count of the deck is right, though it never looks there.
-- **Any card can be refused.** Refused rain adds its size and exactly one more to the deck, and no other choice changes the deck.
-- **A crop wilts if its water reaches one of its limits, and for no other reason.** One that's kept alive through its last day is picked. Giving the gardens each day's weather, and printing the same limits on their labels, are only tested.
-- **Rounding makes no false promise.** A forecast is rounded to 0% or 100% only if the odds that it's given leave no other possibility.
+- **Rain never vanishes.** What was dealt, plus one unit for each refusal, always equals what has fallen, is face up or is in the deck. By the end, none is in the deck. The ledger's count of the deck is right, though it never looks there. What's in each packet is only tested.
+- **The deck is dealt and drawn as the rules say.** It's the packets in order, each with just its own cards. Each day turns the top card, or a sun if there's none, and leaves the rest in order. That every shuffle is equally likely is only tested.
+- **Any card can be refused, and refused rain goes back where it should.** It grows by exactly one, goes under one, two or three cards, or all of them if there are fewer, and merges with just the rain directly above and below it. Every other card keeps its order, and no other choice changes the deck. That the three depths are equally likely is only tested.
+- **The forecast never reveals the order of the deck.** Two games with the same calendar and moves have the same forecast for as long as they turn the same cards, however they were shuffled and wherever their refused rain went. So does the rest of their `Summer`, which is what the page is drawn from. The proof, in secrecy.stet, stops at the `Summer`. That play.stet gives the views nothing else about the deck is only tested.
+- **A crop wilts if its water reaches one of its limits, and for no other reason.** From its planting to its last day, it gets each day's weather once and in order, as the card and the choice made it, and the last night's if it's still in the ground. It stays as it was when it first wilted, and one that's kept alive through its last day is picked. The planting dates, which crops count as today's, and printing the same limits on their labels are only tested.
+- **A move that's made in turn is kept, and played as it was chosen.** It's added to the saved game, which reads back from JSON unchanged, and replays as the same game with just that move made. A move that's out of turn, or was made while looking at an older save, changes nothing. The way from a key or a button to `SavedGame.add`, and the browser's storage, are only tested.
+- **A forecast's figures are true to its odds.** It covers the next five days, or those that are left and the last night. A percentage is 0 just when the odds rule that rain out, 100 just when they allow nothing else, and otherwise the nearest from 1 to 99. Its range is the least and the most rain that they allow. The odds themselves are only tested.
+- **Only a tab whose move was kept writes in the record book.** This claim is in app.stet, and rests on Stet's experimental model of a page. That it writes just once, at the summer's end, is only tested.
+
+The compiler also checks the limits in package.stet, by which no view can read the browser's storage, replay a save or deal a deck.
 
 ## What's only tested
 
-- **The forecast never reveals the order of the deck.** No claim says this. The deck's cards are private to one module, and the forecast and the views are given only a `Summer`, which holds what the player has seen. A page test plays two different decks, and checks that the page reads the same until a card tells them apart. The shuffle's seed is in the browser's storage, so someone who sets out to cheat can.
-- **The forecast's odds are right.** They're compared with a count of every possible order of a small deck, and with cases worked out by hand for the real one.
-- Where refused rain lands, and which cards it merges with.
-- The calendar, the tally, the storm's name, saving, and the figures and drawings on the page.
+Besides what's named above:
+
+- **The page as a whole hides the deck.** test/hidden_deck.py plays ten pairs of games in Chromium, and compares the whole document after every move, until a card tells the pair apart. They part in every week, some only by where a refused shower went. It doesn't open the dialogs. The shuffle's seed is in the browser's storage, so someone who sets out to cheat can.
+- **The forecast's odds are right.** They're compared with a count of every possible order of a small deck and of the real deck's last week, and with cases worked out by hand. In generated games, none of the five days rules out what then comes.
+- The calendar, the events' outcomes, the tally, the storm's name, and the figures and drawings on the page.
+
+Indexes and sums that the compiler couldn't prove safe are checked at run time, so it isn't proved that the page never panics.
 
 ## The code
 
@@ -48,6 +58,6 @@ These hold for every game, in any call that returns. The claims are in site/src/
 | scene/ | The picture of the village, in SVG |
 | views/ | The card table and the panels round it |
 
-A game is saved as its seeds and moves, so a change to the packets or to how they're shuffled also changes any game that's under way.
+A game is saved as its seeds and moves, so a change to the packets or to how they're shuffled also changes any game that's under way, and the seeds that the tests play.
 
 The page uses Stet's look, icons, dialog, shortcuts and data table. The calendar and the forecast are lists of days and not data tables, since there's nothing in them to sort or select. Toasts, tooltips and tabs were left out so that all that bears on a choice stays on the page.

@@ -63,7 +63,7 @@ test "a tab that has fallen behind doesn't record a summer that another tab fini
   expect tab.is_visible("Another summer") and tab.stored(:local, "records") is none
 }
 
-// These try each move with a card face down, with one face up, and once two last days are over.
+// These try each move with a card face down and face up. From day 27, they run on past the end.
 const presses: List<Move> = [
   :accept, :umbrella, :turn, :turn, :umbrella, :turn, :accept, :turn, :accept, :umbrella, :turn,
 ]
