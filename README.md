@@ -33,8 +33,8 @@ These hold for every game, in any call that returns. The claims are in site/src/
 - **The forecast never reveals the order of the deck.** Two games with the same calendar and moves have the same forecast for as long as they turn the same cards, however they were shuffled and wherever their refused rain went. So does the rest of their `Summer`, which is what the page is drawn from. The proof, in secrecy.stet, stops at the `Summer`. That play.stet gives the views nothing else about the deck is only tested.
 - **A crop wilts if its water reaches one of its limits, and for no other reason.** From its planting to its last day, it gets each day's weather once and in order, as the card and the choice made it, and the last night's if it's still in the ground. It stays as it was when it first wilted, and one that's kept alive through its last day is picked. The planting dates, which crops count as today's, and printing the same limits on their labels are only tested.
 - **A move that's made in turn is kept, and played as it was chosen.** It's added to the saved game, which reads back from JSON unchanged, and replays as the same game with just that move made. A move that's out of turn, or was made while looking at an older save, changes nothing. The way from a key or a button to `SavedGame.add`, and the browser's storage, are only tested.
-- **A forecast's figures are true to its odds.** It covers the next five days, or those that are left and the last night. A percentage is 0 just when the odds rule that rain out, 100 just when they allow nothing else, and otherwise the nearest from 1 to 99. Its range is the least and the most rain that they allow. The odds themselves are only tested.
-- **Only a tab whose move was kept writes in the record book.** This claim is in app.stet, and rests on Stet's experimental model of a page. That it writes just once, at the summer's end, is only tested.
+- **A forecast's figures are true to its odds.** It covers the next five days, or those that are left and the last night. A percentage is 0 just when the odds rule that rain out, 100 just when they allow nothing else, and otherwise the nearest from 1 to 99. Its range is the least and the most that they allow if it rains at all. The odds themselves are only tested.
+- **Only a tab whose move was kept adds a summer to the record book.** This claim is in app.stet, and rests on Stet's experimental model of a page. That it does so just once, at the summer's end, is only tested.
 
 The compiler also checks the limits in package.stet, by which no view can read the browser's storage, replay a save or deal a deck.
 
