@@ -63,6 +63,26 @@ test "a tab that has fallen behind doesn't record a summer that another tab fini
   expect tab.is_visible("Another summer") and tab.stored(:local, "records") is none
 }
 
+// Another tab starts a new summer, and plays its first day.
+const next_summer = SavedGame { almanac_seed: 7, shuffle_seed: 8, moves: [:turn, :accept] }
+
+test "a tab that was left at the tally doesn't throw out the summer that another tab has begun" {
+  tab = open_game(choices: accepted(28))
+  tab.click("Face the last night")
+  tab.store(:local, "game", json.encode(next_summer), is_heard: false)
+  tab.click("Another summer")
+  expect tab.stored(:local, "game") == json.encode(next_summer)
+  expect tab.count(css(".calendar .past")) == 1
+}
+
+test "giving up on one summer doesn't throw out another that began while the question was open" {
+  tab = open_game(choices: accepted(3))
+  tab.click("New summer")
+  tab.store(:local, "game", json.encode(next_summer))
+  tab.click("Give up")
+  expect tab.stored(:local, "game") == json.encode(next_summer)
+}
+
 // These try each move with a card face down and face up. From day 27, they run on past the end.
 const presses: List<Move> = [
   :accept, :umbrella, :turn, :turn, :umbrella, :turn, :accept, :turn, :accept, :umbrella, :turn,
