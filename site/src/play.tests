@@ -83,6 +83,23 @@ test "giving up on one summer doesn't throw out another that began while the que
   expect tab.stored(:local, "game") == json.encode(next_summer)
 }
 
+test "whichever button a tab that has fallen behind presses, the newer game stays as it is" {
+  set_time_limit(180s)
+
+  // The tab was left at the start, at a card, between days, before the last night or at the tally.
+  (days, is_turned) = each((0, false), (0, true), (3, false), (28, false), (28, true))
+  tab = open_game(choices: accepted(days))
+  if is_turned { tab.press("t") }
+  buttons = css(".page button:enabled")
+  button = tab.texts(buttons)[each(0..tab.count(buttons))]
+
+  tab.store(:local, "game", json.encode(next_summer), is_heard: false)
+  tab.click(css(".page button:enabled", text: button))
+  if tab.is_visible("Give up") { tab.click("Give up") }
+  expect tab.stored(:local, "game") == json.encode(next_summer)
+  expect tab.stored(:local, "records") is none
+}
+
 // These try each move with a card face down and face up. From day 27, they run on past the end.
 const presses: List<Move> = [
   :accept, :umbrella, :turn, :turn, :umbrella, :turn, :accept, :turn, :accept, :umbrella, :turn,
