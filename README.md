@@ -21,7 +21,7 @@ It's written in Stet, whose pages are experimental. It has only been tried in Ch
 - **Gardens** start with 12 units of water. Rain adds its size, sunshine takes 2 and a scorcher takes 3. Any day under the umbrella takes 1, and a dry card that's refused is discarded. A crop wilts for good on reaching either of its printed limits, and earns 3 hearts if it lives to be picked.
 - **Events** earn 1 to 3 hearts. Duck races need rain, and the rest need a dry day.
 - **The forecast** gives the odds for someone with a perfect memory, supposing that no more rain is refused. Playing a calendar again always reshuffles the deck.
-- **Tabs** share one game. If one has missed another's moves, its next move only brings it up to date, since it was chosen for a different card.
+- **Tabs** share one game. If one has missed another's moves, its next move only brings it up to date, since it was chosen for a different card. So does starting over, which throws out only the game that was on screen when you asked.
 
 ## What's proved
 

@@ -1,3 +1,4 @@
+import widgets/dialog
 import widgets/shortcuts
 import ./play
 import ./record_book { RecordBook }
@@ -27,7 +28,7 @@ view Page() {
     <Masthead
       summer={play.summer}
       past_summers={play.past_summers}
-      on.new_summer={play.start_new_summer()}
+      on.new_summer={await play.start_new_summer()}
     />
     <main>
       <div class="scene-area"><Scene summer={play.summer}/></div>
@@ -36,8 +37,8 @@ view Page() {
           <Ending
             summer={play.summer}
             last_rain={last_rain}
-            on.new_summer={play.start_new_summer()}
-            on.retry={play.retry_calendar()}
+            on.new_summer={await play.start_new_summer()}
+            on.retry={await play.retry_calendar()}
           />
         } else {
           <CardTable summer={play.summer} on.move={play.make(value)}/>
@@ -55,5 +56,6 @@ view Page() {
       <div class="calendar-area"><Calendar summer={play.summer}/></div>
       <div class="packet-area"><Packets almanac={play.summer.almanac}/></div>
     </main>
+    <dialog.ConfirmDialog/>
   </div>
 }

@@ -1,5 +1,6 @@
 // The game in progress. The views are given only `summer`, and never the deck or its seed.
 import storage
+import widgets/dialog
 import ./record_book { RecordBook }
 import ./rules/saved_game { Move, SavedGame }
 
@@ -23,11 +24,24 @@ pub fn make(move: Move) {
   }
 }
 
-pub fn start_new_summer() { deal(new_seed()) }
+pub fn start_new_summer() { await deal(new_seed()) }
 
-pub fn retry_calendar() { deal(@saved.value.almanac_seed) }
+pub fn retry_calendar() { await deal(@saved.value.almanac_seed) }
 
-// The shuffle is always new, or a second try would know the order of the deck.
 fn deal(almanac_seed: Int) {
-  @saved.set(SavedGame { almanac_seed, shuffle_seed: new_seed() })
+  // Another tab may play on while the question is open, so this is taken before it's asked.
+  seen = copy @saved.value
+  is_under_way = @summer.card_showing() is not none and @summer.stage is not :over(_)
+  if is_under_way
+      and not await dialog.confirm(
+        "Give up on this summer?",
+        accept: "Give up",
+        decline: "Keep playing",
+      ) {
+    return
+  }
+
+  // The shuffle is always new, or a second try would know the order of the deck.
+  next = SavedGame { almanac_seed, shuffle_seed: new_seed() }
+  @saved.change(it => it.start_over(next, seen))
 }

@@ -92,12 +92,13 @@ test "whichever button a tab that has fallen behind presses, the newer game stay
   if is_turned { tab.press("t") }
   buttons = css(".page button:enabled")
   button = tab.texts(buttons)[each(0..tab.count(buttons))]
+  records = tab.stored(:local, "records")
 
   tab.store(:local, "game", json.encode(next_summer), is_heard: false)
   tab.click(css(".page button:enabled", text: button))
   if tab.is_visible("Give up") { tab.click("Give up") }
   expect tab.stored(:local, "game") == json.encode(next_summer)
-  expect tab.stored(:local, "records") is none
+  expect tab.stored(:local, "records") == records
 }
 
 // These try each move with a card face down and face up. From day 27, they run on past the end.

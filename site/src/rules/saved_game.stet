@@ -99,6 +99,13 @@ pub fn SavedGame.add(edit self, move: Move, seen: SavedGame) -> Bool {
   true
 }
 
+// Throws this game out for `next`, unless it's no longer the one that the player was looking at.
+pub fn SavedGame.start_over(edit self, take next: SavedGame, seen: SavedGame) {
+  claim if old self == seen { identical(self, old next) } else { identical(self, old self) }
+
+  if self == seen { self = next }
+}
+
 // What's written to the browser's storage reads back as the same game.
 pub proof fn save_reads_back(saved: SavedGame) {
   claim json.try_decode<SavedGame>(json.encode(saved)) == saved

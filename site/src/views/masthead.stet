@@ -1,6 +1,5 @@
 // The title, the running tally, and the buttons that aren't moves.
 import icons { Icon }
-import widgets/dialog
 import ../record_book { PastSummer }
 import ../rules/summer { Summer, Tally }
 import ./help { Help }
@@ -9,20 +8,6 @@ import ./records { Records }
 pub view Masthead(summer: Summer, past_summers: List<PastSummer>, on.new_summer) {
   var shows_help = false
   var shows_records = false
-
-  fn start_over() {
-    is_under_way = summer.card_showing() is not none and summer.stage is not :over(_)
-    if is_under_way
-        and not await dialog.confirm(
-          "Give up on this summer?",
-          accept: "Give up",
-          decline: "Keep playing",
-        ) {
-      return
-    }
-
-    await on.new_summer()
-  }
 
   <header>
     <h1><Icon name={icons.umbrella}/>"The Umbrella Deck"</h1>
@@ -34,7 +19,7 @@ pub view Masthead(summer: Summer, past_summers: List<PastSummer>, on.new_summer)
       <button class="ghost" aria-label="Record book" on.click={@shows_records = true}>
         <Icon name={icons.book_open}/><span>"Record book"</span>
       </button>
-      <button class="ghost" aria-label="New summer" on.click={await start_over()}>
+      <button class="ghost" aria-label="New summer" on.click={await on.new_summer()}>
         <Icon name={icons.rotate_ccw}/><span>"New summer"</span>
       </button>
     </div>
@@ -43,7 +28,6 @@ pub view Masthead(summer: Summer, past_summers: List<PastSummer>, on.new_summer)
   if @shows_records {
     <Records summers={past_summers} on.close={@shows_records = false}/>
   }
-  <dialog.ConfirmDialog/>
 }
 
 view Score(tally: Tally) {
