@@ -141,3 +141,16 @@ test "the shuffle has a seed of its own, so the calendar says nothing about it" 
 
   expect Set.of(seeds).size == 4
 }
+
+fn saved_in(tab: BrowserTab) -> SavedGame {
+  json.decode<SavedGame>(tab.stored(:local, "game") else panic("nothing is saved"))
+}
+
+test "a first visit's deck isn't dealt again when the browser's storage is cleared" {
+  tab = open_tab("/")
+  for key in ["t", "a", "t"] { tab.press(key) }
+  first = saved_in(tab)
+  tab.store(:local, "game", none)
+  tab.click("Turn a card")
+  expect saved_in(tab).moves == [:turn] and saved_in(tab).shuffle_seed != first.shuffle_seed
+}
