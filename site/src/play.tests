@@ -154,3 +154,26 @@ test "a first visit's deck isn't dealt again when the browser's storage is clear
   tab.click("Turn a card")
   expect saved_in(tab).moves == [:turn] and saved_in(tab).shuffle_seed != first.shuffle_seed
 }
+
+type Ending = given_up | cleared | cleared_unheard | damaged
+
+test "no shuffle is played twice, however the summers before it ended" {
+  set_time_limit(120s)
+  tab = open_tab("/")
+  tab.press("t")
+  var shuffles = Set.of([saved_in(tab).shuffle_seed])
+  for _ in 0..2 {
+    match Ending.all[each(0..Ending.all.size)] {
+      :given_up => for step in ["New summer", "Give up"] { tab.click(step) }
+      :cleared => tab.store(:local, "game", none)
+      :cleared_unheard => tab.store(:local, "game", none, is_heard: false)
+      :damaged => tab.store(:local, "game", "soggy")
+    }
+
+    // A tab that hasn't heard uses its first press to catch up.
+    for key in ["t", "t"] { tab.press(key) }
+    game = saved_in(tab)
+    expect game.moves == [:turn] and not shuffles.has(game.shuffle_seed)
+    shuffles.add(game.shuffle_seed)
+  }
+}
