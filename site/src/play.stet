@@ -6,14 +6,25 @@ import ./rules/saved_game { Move, SavedGame }
 
 const seed_count = 1_000_000_000
 
-var first_game = SavedGame { almanac_seed: new_seed(), shuffle_seed: new_seed() }
-live saved = storage.slot("game", @first_game)
+// This is played whenever there's no save that can be read.
+var spare_game = shuffled(new_seed())
+live saved = storage.slot("game", @spare_game)
 live record_book = storage.slot("records", RecordBook {})
 
 pub live summer = @saved.value.replay().summer
 pub live past_summers = @record_book.value.summers
 
 fn new_seed() -> Int { Random.below(seed_count) }
+
+// The shuffle is always new, or a second try would know the order of the deck.
+fn shuffled(almanac_seed: Int) -> SavedGame { SavedGame { almanac_seed, shuffle_seed: new_seed() } }
+
+// Once the spare has been saved its cards can be seen, so it mustn't stand in again.
+task renew_spare_game {
+  run while @saved.found?.shuffle_seed == @spare_game.shuffle_seed
+
+  @spare_game = shuffled(new_seed())
+}
 
 pub fn make(move: Move) {
   seen = copy @saved.value
@@ -41,7 +52,6 @@ fn deal(almanac_seed: Int) {
     return
   }
 
-  // The shuffle is always new, or a second try would know the order of the deck.
-  next = SavedGame { almanac_seed, shuffle_seed: new_seed() }
+  next = shuffled(almanac_seed)
   @saved.change(it => it.start_over(next, seen))
 }

@@ -5,6 +5,10 @@ import ./rules/saved_game { Move, SavedGame }
 
 with test_tabs
 
+fn saved_in(tab: BrowserTab) -> SavedGame {
+  json.decode<SavedGame>(tab.stored(:local, "game") else panic("nothing is saved"))
+}
+
 test "a reload can't be used to take back a card or a choice" {
   tab = open_game()
   for step in ["Turn a card", "Umbrella up", "Turn a card"] {
@@ -31,6 +35,14 @@ test "a damaged save gives a new summer" {
   expect tab.is_visible("Monday 1 July") and tab.is_visible("Umbrella up")
 }
 
+test "a tab that's open keeps its game when the save is damaged, and mends it" {
+  tab = open_game(choices: accepted(1))
+  tab.store(:local, "game", "soggy")
+  tab.click("Turn a card")
+  expect saved_in(tab)
+    == SavedGame { almanac_seed: 1, shuffle_seed: 1, moves: [:turn, :accept, :turn] }
+}
+
 test "the game goes on when it can't be saved" {
   tab = open_game()
   tab.set_storage_full(true)
@@ -39,9 +51,17 @@ test "the game goes on when it can't be saved" {
   expect tab.texts(css(".score b")) == ["3"]
 }
 
+test "a first visit keeps its calendar when it has never been saved" {
+  tab = open_tab("/")
+  tab.set_storage_full(true)
+  calendar = tab.texts(css(".calendar .name"))
+  for key in ["a", "t", "a", "t", "u"] { tab.press(key) }
+  expect tab.texts(css(".calendar .name")) == calendar and tab.count(css(".calendar .past")) == 2
+}
+
 // Another tab makes these moves while this one is frozen, and so doesn't hear of them.
 fn play_unheard(tab: BrowserTab, moves: [Move]) {
-  var newest = json.decode<SavedGame>(tab.stored(:local, "game") else panic("nothing is saved"))
+  var newest = saved_in(tab)
   newest.moves.extend(moves)
   tab.store(:local, "game", json.encode(newest), is_heard: false)
 }
@@ -135,15 +155,11 @@ test "the shuffle has a seed of its own, so the calendar says nothing about it" 
   var seeds = List<Int>()
   for steps in [["Turn a card"].list(), ["New summer", "Give up"].list()] {
     for step in steps { tab.click(step) }
-    game = json.decode<SavedGame>(tab.stored(:local, "game") else panic("nothing is saved"))
+    game = saved_in(tab)
     seeds.extend([game.almanac_seed, game.shuffle_seed])
   }
 
   expect Set.of(seeds).size == 4
-}
-
-fn saved_in(tab: BrowserTab) -> SavedGame {
-  json.decode<SavedGame>(tab.stored(:local, "game") else panic("nothing is saved"))
 }
 
 test "a first visit's deck isn't dealt again when the browser's storage is cleared" {
@@ -167,7 +183,10 @@ test "no shuffle is played twice, however the summers before it ended" {
       :given_up => for step in ["New summer", "Give up"] { tab.click(step) }
       :cleared => tab.store(:local, "game", none)
       :cleared_unheard => tab.store(:local, "game", none, is_heard: false)
-      :damaged => tab.store(:local, "game", "soggy")
+      :damaged => {
+        tab.store(:local, "game", "soggy")
+        tab.reload()
+      }
     }
 
     // A tab that hasn't heard uses its first press to catch up.
