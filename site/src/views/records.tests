@@ -24,3 +24,15 @@ test "each summer is recorded once, however many tabs are open, with the best fi
     "1", "29", "4", "The Picnic Downpour", "4",
   ]
 }
+
+test "a summer that was finished while storage was full is recorded once there's room" {
+  set_time_limit(180s)
+  tab = open_game(choices: accepted(28))
+  tab.set_storage_full(true)
+  tab.click("Face the last night")
+  tab.set_storage_full(false)
+  tab.click("Another summer")
+  tab.reload()
+  tab.click("Record book")
+  expect tab.count(css("tbody tr"), showing: "The Picnic Downpour") == 1
+}
