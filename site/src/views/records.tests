@@ -1,5 +1,7 @@
+import json
 import test_tabs { css }
 import ../helpers { accepted, open_game }
+import ../record_book { RecordBook }
 
 with test_tabs
 
@@ -35,4 +37,21 @@ test "a summer that was finished while storage was full is recorded once there's
   tab.reload()
   tab.click("Record book")
   expect tab.count(css("tbody tr"), showing: "The Picnic Downpour") == 1
+}
+
+test "whenever storage is full, a summer that can't be gone back to is recorded just once" {
+  set_time_limit(120s)
+  tab = open_game(choices: accepted(28))
+  unfinished = tab.stored(:local, "game")
+  for step in ["Face the last night", "Another summer", "Turn a card"] {
+    tab.set_storage_full(each(false, true))
+    tab.click(step)
+    book = json.decode<RecordBook>(tab.stored(:local, "records") else `{}`)
+    hearts = book.summers.map(summer => summer.hearts)
+    if tab.stored(:local, "game") == unfinished {
+      expect hearts.is_empty()
+    } else {
+      expect hearts == [29]
+    }
+  }
 }
