@@ -22,6 +22,7 @@ It's written in Stet, whose pages are experimental. It has only been tried in Ch
 - **Events** earn 1 to 3 hearts. Duck races need rain, and the rest need a dry day.
 - **The forecast** gives the odds for someone with a perfect memory, supposing that no more rain is refused. Playing a calendar again always reshuffles the deck.
 - **Tabs** share one game. If one has missed another's moves, its next move only brings it up to date, since it was chosen for a different card. So does starting over, which throws out only the game that was on screen when you asked.
+- **If the browser can't save,** the page says so and plays on. The game and the record book are saved with the next move that can be. If the save is cleared, a new summer is dealt.
 
 ## What's proved
 

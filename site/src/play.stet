@@ -26,6 +26,15 @@ task renew_spare_game {
   @spare_game = shuffled(new_seed())
 }
 
+// If the book couldn't be saved, it's tried again each time that the game has been. Any sooner, and
+// a reload could go back to before the last night, and record that summer twice.
+task save_book_again {
+  run while @record_book.has_failed and not @saved.has_failed
+  restart on @saved.value
+
+  @record_book.change(_ => {})
+}
+
 pub fn make(move: Move) {
   seen = copy @saved.value
   is_kept = @saved.change(it => it.add(move, seen))
