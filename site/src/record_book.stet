@@ -12,6 +12,14 @@ pub data RecordBook { summers: List<PastSummer> = [] }
 pub RecordBook is Json
 
 pub fn RecordBook.add(edit self, summer: Summer) {
+  // The book gains one line, with this summer's own figures, and keeps all that it had.
+  claim @summers.size == old @summers.size + 1 and @summers[..old @summers.size] == old @summers
+  claim if @summers.last() is some(added) {
+    added.hearts == summer.tally().hearts
+      and added.failed_crops == summer.tally().failed_crops
+      and added.storm_units == summer.greatest_storm()?.units
+  }
+
   tally = summer.tally()
   storm = summer.greatest_storm() else panic("all the rain has fallen by the end of a summer")
   @summers.push(PastSummer {

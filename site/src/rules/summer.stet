@@ -96,7 +96,14 @@ pub fn Summer.gardens_ended_on(self, day: Int) -> List<Garden> {
     .filter(garden => garden.health != :growing)
 }
 
+// A duck race needs rain that's let fall, however much. Any other event needs there to be none.
+spec fn gets_its_wish(occasion: Occasion, day: Day) -> Bool {
+  (occasion is :duck_race) == (day.card is :rain(_) and day.choice is :accept)
+}
+
 pub fn outcome_of(occasion: Occasion, day: Day) -> Outcome {
+  claim result == if gets_its_wish(occasion, day) { :happy } else { :spoiled }
+
   // The umbrella always saves an event that has to be dry.
   claim if day.choice is :umbrella and not occasion.needs_rain { result == :happy }
 
@@ -104,6 +111,12 @@ pub fn outcome_of(occasion: Occasion, day: Day) -> Outcome {
 }
 
 pub fn Summer.outcome(self, event: Event) -> Outcome {
+  // An event is settled by its own day, and not before.
+  claim (result is :upcoming) == (event.day >= @diary.size)
+  claim if @diary.get(event.day) is some(played) {
+    (result is :happy) == gets_its_wish(event.occasion, played)
+  }
+
   day = @diary.get(event.day) else return :upcoming
   outcome_of(event.occasion, day)
 }
@@ -118,6 +131,15 @@ pub data Tally {
 }
 
 pub fn Summer.tally(self) -> Tally {
+  // Each event whose day has been played is counted once, as happy or as spoiled.
+  claim result.happy_events == @almanac.events.count(event => @outcome(event) is :happy)
+  claim result.happy_events + result.spoiled_events
+    == @almanac.events.count(event => event.day < @diary.size)
+
+  // No crop is counted as failed unless it has wilted.
+  claim result.failed_crops == @gardens().count(garden => garden.health is :parched | :drowned)
+  claim result.picked_crops == @gardens().count(garden => garden.health is :picked)
+
   gardens = @gardens()
   happy = @almanac.events.filter(event => @outcome(event) == :happy)
   picked_crops = gardens.count(garden => garden.health == :picked)
@@ -139,6 +161,10 @@ pub data Storm { day: Int, units: Int }
 
 // The rain that fell on each day so far, and then on the last night.
 pub fn Summer.rain_by_day(self) -> List<Int> {
+  // It's just the rain that the gardens got.
+  claim result.size == @real_weather().size
+  claim every day, units in result { max(0, units) == max(0, @real_weather()[day]) }
+
   var fallen = @diary.map(rainfall)
   if @stage is :over(last_rain) { fallen.push(last_rain) }
   fallen
@@ -146,6 +172,14 @@ pub fn Summer.rain_by_day(self) -> List<Int> {
 
 // The heaviest rain so far. In a tie it's the first, which is the one that set the record.
 pub fn Summer.greatest_storm(self) -> Storm? {
+  claim if result is some(storm) {
+    @rain_by_day().get(storm.day) == storm.units and every day, units in @rain_by_day() {
+      if day < storm.day { units < storm.units } else { units <= storm.units }
+    }
+  } else {
+    every units in @rain_by_day() { units <= 0 }
+  }
+
   fallen = @rain_by_day()
   units = try fallen.max()
   if units == 0 { return none }
