@@ -32,6 +32,18 @@ test "a summer that's under way isn't thrown out without asking" {
   expect tab.is_visible("Turn a card to begin the summer.")
 }
 
+test "the question is asked from the first card until the last night, and not before or after" {
+  set_time_limit(120s)
+  (days, is_turned, is_asked) =
+    each((0, false, false), (0, true, true), (28, false, true), (28, true, false))
+  tab = open_game(choices: accepted(days))
+  if is_turned { tab.press("t") }
+  before = tab.stored(:local, "game")
+  tab.click("New summer")
+  expect tab.is_visible("Give up") == is_asked
+  expect (tab.stored(:local, "game") == before) == is_asked
+}
+
 test "a first visit can be played, and survives random use" {
   set_time_limit(180s)
   tab = open_tab("/")

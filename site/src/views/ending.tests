@@ -23,6 +23,7 @@ test "rain that's put off to the end falls on the last night" {
   // There are 12 units left after 19 July, and they're refused six times.
   tab = open_game(choices: accepted(19) + refused(9))
   tab.click("Face the last night")
+  expect tab.is_visible("The umbrella is put away, and the deck gives up its last 18.")
   expect tab.is_visible("The Great Last Night Deluge")
   expect tab.is_visible("18 units fell on the last night, and drowned the carrots.")
   expect tab.texts(css(".ending dd")) == ["11", "6", "3", "5"]

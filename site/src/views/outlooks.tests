@@ -1,5 +1,8 @@
 import test_tabs { css }
 import ../helpers { accepted, open_game }
+import ../rules/almanac { Almanac }
+import ../rules/game { Game }
+import ../rules/weather { Choice }
 
 with test_tabs
 
@@ -34,6 +37,32 @@ test "the last night is forecast once it's near" {
   expect tab.texts(css(".forecast h3")) == ["Sun 28", "The last night"]
   expect tab.texts(css(".accepted .amount")) == ["dry", "dry"]
   expect tab.texts(css(".refused .amount")) == ["dry", "+5"]
+}
+
+fn percents(summer: Summer) -> List<Text> {
+  forecast(summer).map(outlook => "{outlook.percent_of_at_least(1)}%")
+}
+
+// Refusing from 20 July brings storms, so this meets every kind of card.
+test "all summer, each row of the forecast is the one for its choice" {
+  set_time_limit(120s)
+  tab = open_game()
+  var game = Game(Almanac(1), 1)
+  for choice in List.filled(19, Choice.accept) + List.filled(9, Choice.umbrella) {
+    expect tab.texts(css(".forecast .percent")) == percents(game.summer)
+    tab.press("t")
+    game.turn()
+    summer = copy game.summer
+    expect tab.texts(css(".accepted .percent")) == percents(summer.after(:accept))
+    if summer.stage is :turned(:rain(_)) {
+      expect tab.texts(css(".refused .percent")) == percents(summer.after(:umbrella))
+    } else {
+      expect tab.count(css(".refused .percent")) == 0
+    }
+
+    tab.press(if choice == :accept { "a" } else { "u" })
+    game.choose(choice)
+  }
 }
 
 test "two different decks look the same until a card tells them apart" {
