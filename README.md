@@ -11,6 +11,14 @@ It's written in Stet, whose pages are experimental. It has only been tried in Ch
     stet test           # runs the tests. With --scripts, it runs test/ too, which needs Python 3.10
     stet release        # writes the site to site/dist
 
+## Questions for the owner
+
+- **Should the last night's rain be refusable?** The spec says that any rain card can be refused, and that refused rain never vanishes. At the end they conflict, and here the second wins: what's left falls unrefused, including cards that refusals pushed past day 28 and that were never turned. It could instead be counted against the player as rain still owed.
+- **Should the last day's buttons count that night's losses?** They say only what happens by day. So "Let it rain" may warn that the carrots drown while "Umbrella up" doesn't, though the same rain drowns them that night. The forecast and the labels have the figures to work it out.
+- **Does cheating matter?** The shuffle's seed is in the browser's storage, where anyone can read it. Only a server could hide it.
+- **Is a lost minute acceptable?** A browser that's killed can lose its last minute of saves, and a reload loses any that failed. Those cards then come again in the same order. Stet's `:unsent` storage outlasts a crash, but existing saves would have to be moved there.
+- **Will the packets or the shuffle ever change?** A save doesn't say which rules it was played by, so a game that's under way would silently become a different one. Saves would need a version first.
+
 ## The rules
 
 [SPEC.md](SPEC.md) gives the idea. These are the details that were decided here.
@@ -44,8 +52,9 @@ The compiler also checks the limits in package.stet, by which no view can read t
 
 Besides what's named above:
 
-- **The page as a whole hides the deck.** test/hidden_deck.py plays ten pairs of games in Chromium, and compares the whole document after every move, until a card tells the pair apart. They part in every week, some only by where a refused shower went. It doesn't open the dialogs. The shuffle's seed is in the browser's storage, so someone who sets out to cheat can.
+- **The page as a whole hides the deck.** test/hidden_deck.py plays ten pairs of games in Chromium, and compares the whole document after every move, until a card tells the pair apart. They part in every week, some only by where a refused shower went. It doesn't open the dialogs.
 - **The forecast's odds are right.** They're compared with a count of every possible order of a small deck and of the real deck's last week, and with cases worked out by hand. In generated games, none of the five days rules out what then comes.
+- **Tabs and storage.** No button in a tab that has fallen behind changes the newer game, no shuffle is dealt twice however a summer ends, and the saved record book catches up after storage has been full.
 - The calendar, the hearts, the storm's name, and the figures and drawings on the page.
 
 Indexes and sums that the compiler couldn't prove safe are checked at run time, so it isn't proved that the page never panics.
@@ -60,6 +69,6 @@ Indexes and sums that the compiler couldn't prove safe are checked at run time, 
 | scene/ | The picture of the village, in SVG |
 | views/ | The card table and the panels round it |
 
-A game is saved as its seeds and moves, so a change to the packets or to how they're shuffled also changes any game that's under way, and the seeds that the tests play.
+A game is saved as its seeds and moves, so a change to the packets or to how they're shuffled also changes the summers that the tests play.
 
 The page uses Stet's look, icons, dialog, shortcuts and data table. The calendar and the forecast are lists of days and not data tables, since there's nothing in them to sort or select. Toasts, tooltips and tabs were left out so that all that bears on a choice stays on the page.
