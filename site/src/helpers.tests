@@ -1,4 +1,4 @@
-// The page tests play one summer, whose cards and events are these, a week to a line.
+// Most page tests play one summer, whose cards and events are these, a week to a line.
 //
 //   2 wedding | sun picnic | 2           | sun        | sun      | 1 washday   | 1 cricket
 //   3 picnic  | sun fête   | 1 ducks     | 2          | 2        | sun wedding | sun
@@ -12,13 +12,18 @@ import test_tabs { BrowserTab, open_blank_tab }
 import ./rules/saved_game { Move, SavedGame }
 
 // Opens a game in which these choices have been made, one for each day.
-pub fn open_game(choices: [Move] = [], shuffle_seed: Int = 1) -> BrowserTab {
+pub fn open_game(choices: [Move] = [], almanac_seed: Int = 1, shuffle_seed: Int = 1) -> BrowserTab {
   moves = choices.flat_map(choice => [Move.turn, choice])
   tab = open_blank_tab()
-  tab.store(:local, "game", json.encode(SavedGame { almanac_seed: 1, shuffle_seed, moves }))
+  tab.store(:local, "game", json.encode(SavedGame { almanac_seed, shuffle_seed, moves }))
   tab.visit("/")
   tab
 }
 
 pub fn accepted(days: Int) -> List<Move> { List.filled(days, Move.accept) }
 pub fn refused(days: Int) -> List<Move> { List.filled(days, Move.umbrella) }
+
+// A plan has a letter for each day: A to accept, and U for the umbrella.
+pub fn planned(plan: Str) -> List<Move> {
+  plan.bytes.map(letter => if letter == 'A' { Move.accept } else { Move.umbrella })
+}
