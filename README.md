@@ -2,7 +2,7 @@
 
 A weather card game. You own an umbrella that covers the whole village, and have 28 days of picnics, weddings and thirsty gardens to get through. You can refuse any rain, but it goes back into the deck larger than before.
 
-Click the deck to turn a card (or press T), and then accept it (A) or put the umbrella up (U). Each button says what it will do today, and the forecast shows what it does to the next five days. The summer ends with a tally, and a name for its worst storm. Your game and a record book of past summers are kept in the browser.
+Click the deck to turn a card (or press T), and then accept it (A) or put the umbrella up (U). Each button says what it will do today, and on the last day that night too. The forecast shows what it does to the next five days. The summer ends with a tally, and a name for its worst storm. Your game and a record book of past summers are kept in the browser.
 
 It's written in Stet, whose pages are experimental. It has only been tried in Chromium, and needs Node 22.15 or later to build.
 
@@ -14,7 +14,6 @@ It's written in Stet, whose pages are experimental. It has only been tried in Ch
 ## Questions for the owner
 
 - **Should the last night's rain be refusable?** The spec says that any rain card can be refused, and that refused rain never vanishes. At the end they conflict, and here the second wins: what's left falls unrefused, including cards that refusals pushed past day 28 and that were never turned. It could instead be counted against the player as rain still owed.
-- **Should the last day's buttons count that night's losses?** They say only what happens by day. So "Let it rain" may warn that the carrots drown while "Umbrella up" doesn't, though the same rain drowns them that night. The forecast and the labels have the figures to work it out.
 - **Does cheating matter?** The shuffle's seed is in the browser's storage, where anyone can read it. Only a server could hide it.
 - **Is a lost minute acceptable?** A browser that's killed can lose its last minute of saves, and a reload loses any that failed. Those cards then come again in the same order. Stet's `:unsent` storage outlasts a crash, but existing saves would have to be moved there.
 - **Will the packets or the shuffle ever change?** A save doesn't say which rules it was played by, so a game that's under way would silently become a different one. Saves would need a version first.
@@ -26,6 +25,7 @@ It's written in Stet, whose pages are experimental. It has only been tried in Ch
 - **The deck** is four packets of seven cards, each shuffled by itself. You're shown what's in each packet.
 - **Refused rain** grows by one unit, goes back under one, two or three cards with equal chance, and merges with the rain directly above and below it. If there are too few cards, it goes to the bottom. If the deck runs out, the remaining days are sunny.
 - **On the last night,** after day 28, the umbrella is put away and all the rain left in the deck falls at once. Otherwise, rain that was refused late would vanish.
+- **The last day's buttons** also tell of that night, since nothing is left to chance by then. After its lines for the day, each gives all the rain that will fall tonight, and then the crops that will drown in it, from left to right. The rain and the lost crops that a button tells of are exactly what follows from pressing it, and come only from what the player could know. Those crops still drown only when the last night is faced.
 - **Gardens** start with 12 units of water. Rain adds its size, sunshine takes 2 and a scorcher takes 3. Any day under the umbrella takes 1, and a dry card that's refused is discarded. A crop wilts for good on reaching either of its printed limits, and earns 3 hearts if it lives to be picked.
 - **Events** earn 1 to 3 hearts. Duck races need rain, and the rest need a dry day.
 - **The forecast** gives the odds for someone with a perfect memory, supposing that no more rain is refused. Playing a calendar again always reshuffles the deck.

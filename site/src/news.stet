@@ -2,7 +2,7 @@
 // both come from here, so they can't disagree.
 import ./rules/almanac { Occasion }
 import ./rules/garden { Garden, hearts_per_crop }
-import ./rules/summer { Summer, outcome_of }
+import ./rules/summer { Night, Summer, outcome_of }
 import ./rules/weather { Day }
 
 // Bad news is the kind that earns no hearts.
@@ -44,6 +44,14 @@ fn garden_news(garden: Garden) -> News? {
     :parched => News { text: "The {crop} dry out" }
     :drowned => News { text: "The {crop} drown" }
   }
+}
+
+pub fn rain_tonight(night: Night) -> Text {
+  if night.rain == 0 { "No rain tonight" } else { "Rain tonight: {night.rain} in all" }
+}
+
+pub fn losses_tonight(night: Night) -> List<News> {
+  night.drowned.map(garden => News { text: "The {garden.planting.crop.name} drown tonight" })
 }
 
 pub fn diary_entry(day: Day) -> Text {

@@ -20,6 +20,10 @@ test "each crop is planted once, and a bed always holds exactly one" (seed: Int)
   }
 }
 
+test "the crops are listed by bed, from left to right" (seed: Int) {
+  expect Almanac(seed).plantings.map(planting => planting.bed) == [0, 0, 1, 1, 2, 2, 3, 3]
+}
+
 test "each spell comes once, and the mild one first" (seed: Int) {
   spells = Almanac(seed).spells
   expect spells[0] == :mild

@@ -1,5 +1,5 @@
 // A summer as the player has seen it. Nothing here knows the order of the deck.
-import ./almanac { Almanac, Event, Occasion, days_in_summer }
+import ./almanac { Almanac, Event, Occasion, days_in_summer, last_night }
 import ./garden { Garden, grow, hearts_per_crop }
 import ./weather { Card, Choice, Day, is_refusal, rain_on, rainfall }
 
@@ -94,6 +94,17 @@ pub fn Summer.gardens_ended_on(self, day: Int) -> List<Garden> {
     .filter(planting => grow(planting, changes[..day]).health == :growing)
     .map(planting => grow(planting, changes[..day + 1]))
     .filter(garden => garden.health != :growing)
+}
+
+pub data Night { rain: Int, drowned: List<Garden> }
+
+// What the last night will bring, if it's all that's left. Nothing is left to chance by then, since
+// all the rain in the deck falls, whatever its order.
+pub fn Summer.night_to_come(self) -> Night? {
+  if @has_days_left() or @stage is not :face_down { return none }
+  rain = @rain_in_deck()
+  ended = Summer { ..self, stage: :over(rain) }.gardens_ended_on(last_night)
+  Night { rain, drowned: ended.filter(garden => garden.health == :drowned) }
 }
 
 // A duck race needs rain that's let fall, however much. Any other event needs there to be none.

@@ -1,5 +1,5 @@
 // Where the game is played: the deck, today's card, and the choice to make about it.
-import ../news { diary_entry, latest_news }
+import ../news { News, diary_entry, latest_news, losses_tonight, rain_tonight }
 import ../rules/saved_game { Move }
 import ../rules/summer { Summer }
 import ../rules/weather { Card, Choice, Day }
@@ -78,7 +78,11 @@ view Option(summer: Summer, card: Card, choice: Choice, on.pick) {
         fate = if later.has_days_left() { "goes back" } else { "falls tonight" }
         <span>"It {fate} as {units + 1}"</span>
       }
-      <NewsLines summer={later}/>
+      <NewsLines news={latest_news(later)}/>
+      if later.night_to_come() is some(night) {
+        <span>{rain_tonight(night)}</span>
+        <NewsLines news={losses_tonight(night)}/>
+      }
     </span>
   </button>
 }
@@ -99,11 +103,11 @@ view Report(summer: Summer) {
     </p>
     <p>"Turn a card to begin the summer."</p>
   }
-  <NewsLines summer={summer}/>
+  <NewsLines news={latest_news(summer)}/>
 }
 
-view NewsLines(summer: Summer) {
-  for item in latest_news(summer) {
+view NewsLines(news: List<News>) {
+  for item in news {
     <span class="news" class.bad={item.hearts == 0}>
       "{item.text} "
       if item.hearts > 0 { <Hearts count={item.hearts}/> }
