@@ -39,8 +39,9 @@ These hold for every game, in any call that returns. Most of the claims are in s
 - **Rain never vanishes.** What was dealt, plus one unit for each refusal, always equals what has fallen, is face up or is in the deck. By the end, none is in the deck. The ledger's count of the deck is right, though it never looks there. What's in each packet is only tested.
 - **The deck is dealt and drawn as the rules say.** It's the packets in order, each with just its own cards. Each day turns the top card, or a sun if there's none, and leaves the rest in order. That every shuffle is equally likely is only tested.
 - **Any card can be refused, and refused rain goes back where it should.** It grows by exactly one, goes under one, two or three cards, or all of them if there are fewer, and merges with just the rain directly above and below it. Every other card keeps its order, and no other choice changes the deck. That the three depths are equally likely is only tested.
-- **The forecast never reveals the order of the deck.** Two games with the same calendar and moves have the same forecast for as long as they turn the same cards, however they were shuffled and wherever their refused rain went. So does the rest of their `Summer`, which is what the page is drawn from. The proof, in secrecy.stet, stops at the `Summer`. That play.stet gives the views nothing else about the deck is only tested.
+- **The forecast never reveals the order of the deck.** Two games with the same calendar and moves have the same forecast for as long as they turn the same cards, however they were shuffled and wherever their refused rain went. So does the rest of their `Summer`, which is what the page is drawn from, buttons included. The proof, in secrecy.stet, stops at the `Summer`. That play.stet gives the views nothing else about the deck is only tested.
 - **A crop wilts if its water reaches one of its limits, and for no other reason.** From its planting to its last day, it gets each day's weather once and in order, as the card and the choice made it, and the last night's if it's still in the ground. It stays as it was when it first wilted, and one that's kept alive through its last day is picked. The planting dates, which crops count as today's, and printing the same limits on their labels are only tested.
+- **The last day's buttons are drawn from just what follows.** A button's preview is the very `Summer` that pressing it gives. On 28 July, and on no other day, it goes on to the night: its rain is what then falls, and its drowned crops are just those that wilt that night. The proof, in foresight.stet, stops at that preview. Putting it into words, and listing each crop once in the beds' order, are only tested.
 - **A move that's made in turn is kept, and played as it was chosen.** It's added to the saved game, which reads back from JSON unchanged, and replays as the same game with just that move made. A move that's out of turn, or was made while looking at an older save, changes nothing, and nor does starting over while looking at one. The way from a key or a button to `SavedGame.add` or `SavedGame.start_over`, and the browser's storage, are only tested.
 - **A forecast's figures are true to its odds.** It covers the next five days, or those that are left and the last night. A percentage is 0 just when the odds rule that rain out, 100 just when they allow nothing else, and otherwise the nearest from 1 to 99. Its range is the least and the most that they allow if it rains at all. The odds themselves are only tested.
 - **The tally counts what happened.** An event is settled by its own day's card and choice, and is then counted once, as happy or spoiled. The failed crops are just those that wilted. The summer's storm is the first of its heaviest falls of rain. Adding up the hearts is only tested.
@@ -54,6 +55,7 @@ Besides what's named above:
 
 - **The page as a whole hides the deck.** test/hidden_deck.py plays ten pairs of games in Chromium, and compares the whole document after every move, until a card tells the pair apart. They part in every week, some only by where a refused shower went. It doesn't open the dialogs.
 - **The forecast's odds are right.** They're compared with a count of every possible order of a small deck and of the real deck's last week, and with cases worked out by hand. In generated games, none of the five days rules out what then comes.
+- **The last day's buttons say what then happens.** In 16 drawn summers, each button is read and pressed, and its rain and lost crops are compared with the ledger and the gauges, by day and by night. Its lines are all in the description that a screen reader is given, and the longest list fits a phone 390 wide.
 - **Tabs and storage.** No button in a tab that has fallen behind changes the newer game, no shuffle is dealt twice however a summer ends, and the saved record book catches up after storage has been full.
 - The calendar, the hearts, the storm's name, and the figures and drawings on the page.
 

@@ -88,3 +88,14 @@ pub proof fn ending_is_final(planting: Planting, changes: [Int], days: Int) {
     if grow(planting, changes) returns now { now == then }
   }
 }
+
+// Weather that takes no water away can only wilt a crop by drowning it, while it's growing.
+pub proof fn rain_only_drowns(planting: Planting, changes: [Int], day: Int) {
+  require 0 <= day and day + 1 == changes.size and changes[day] >= 0
+
+  claim if grow(planting, changes[..day]) returns was and grow(planting, changes) returns now {
+    (now.is_wilted() and not was.is_wilted()) == (was.health is :growing and now.health is :drowned)
+  }
+
+  ending_is_final(planting, changes, day)
+}

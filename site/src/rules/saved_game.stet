@@ -4,9 +4,10 @@ import json { Json }
 import ./almanac { Almanac }
 import ./forecast { forecast }
 import ./game { Game }
-import ./summer { Summer }
-import ./weather { Card, Day }
+import ./summer { Night, Summer, are_the_losses, night_names_its_losses }
+import ./weather { Card, Choice, Day }
 
+part foresight
 part secrecy
 
 pub type Move = turn | accept | umbrella

@@ -1,6 +1,6 @@
 // A summer as the player has seen it. Nothing here knows the order of the deck.
 import ./almanac { Almanac, Event, Occasion, days_in_summer, last_night }
-import ./garden { Garden, grow, hearts_per_crop }
+import ./garden { Garden, grow, hearts_per_crop, rain_only_drowns }
 import ./weather { Card, Choice, Day, is_refusal, rain_on, rainfall }
 
 pub type Stage = face_down | turned(Card) | over(last_rain: Int)
@@ -105,6 +105,33 @@ pub fn Summer.night_to_come(self) -> Night? {
   rain = @rain_in_deck()
   ended = Summer { ..self, stage: :over(rain) }.gardens_ended_on(last_night)
   Night { rain, drowned: ended.filter(garden => garden.health == :drowned) }
+}
+
+// Whether these are just the crops that wilt between one look at the gardens and the next.
+pub spec fn are_the_losses(lost: [Garden], before: [Garden], after: [Garden]) -> Bool {
+  (every garden in lost { after.has(garden) }) and every i, garden in after {
+    lost.has(garden) == (garden.is_wilted() and not before[i].is_wilted())
+  }
+}
+
+pub proof fn night_names_its_losses(evening: Summer, night: Night, end: Summer) {
+  require evening.diary.size == days_in_summer and night.rain >= 0
+  require evening.night_to_come() returns _, evening.night_to_come() == night
+  require identical(end, Summer { ..evening, stage: :over(night.rain) })
+  require evening.gardens() returns _, end.gardens() returns _
+
+  claim are_the_losses(night.drowned, evening.gardens(), end.gardens())
+
+  spec weather = end.real_weather()
+  prove weather[..last_night] == evening.real_weather()
+  prove weather[..last_night + 1] == weather
+  prove weather[last_night] == night.rain
+  prove every i, planting in end.almanac.plantings {
+    (end.gardens()[i].is_wilted() and not evening.gardens()[i].is_wilted())
+      == (evening.gardens()[i].health is :growing and end.gardens()[i].health is :drowned)
+  } by {
+    rain_only_drowns(planting, weather, last_night)
+  }
 }
 
 // A duck race needs rain that's let fall, however much. Any other event needs there to be none.
