@@ -16,7 +16,6 @@ It's written in Stet, whose pages are experimental. It has only been tried in Ch
 - **Should the last night's rain be refusable?** The spec says that any rain card can be refused, and that refused rain never vanishes. At the end they conflict, and here the second wins: what's left falls unrefused, including cards that refusals pushed past day 28 and that were never turned. It could instead be counted against the player as rain still owed.
 - **Does cheating matter?** The shuffle's seed is in the browser's storage, where anyone can read it. Only a server could hide it.
 - **Is a lost minute acceptable?** A browser that's killed can lose its last minute of saves, and a reload loses any that failed. Those cards then come again in the same order. Stet's `:unsent` storage outlasts a crash, but existing saves would have to be moved there.
-- **Will the packets or the shuffle ever change?** A save doesn't say which rules it was played by, so a game that's under way would silently become a different one. Saves would need a version first.
 
 ## The rules
 
@@ -31,6 +30,7 @@ It's written in Stet, whose pages are experimental. It has only been tried in Ch
 - **The forecast** gives the odds for someone with a perfect memory, supposing that no more rain is refused. Playing a calendar again always reshuffles the deck.
 - **Tabs** share one game. If one has missed another's moves, its next move only brings it up to date, since it was chosen for a different card. So does starting over, which throws out only the game that was on screen when you asked.
 - **If the browser can't save,** the page says so and plays on. The game and the record book are saved with the next move that can be. If the save is cleared, a new summer is dealt.
+- **A saved summer always opens as the same summer,** in every later version, with the same calendar, cards and landing places for refused rain. What a save means will never change, so saves have no version.
 
 ## What's proved
 
@@ -56,6 +56,7 @@ Besides what's named above:
 - **The page as a whole hides the deck.** test/hidden_deck.py plays ten pairs of games in Chromium, and compares the whole document after every move, until a card tells the pair apart. They part in every week, some only by where a refused shower went. It doesn't open the dialogs.
 - **The forecast's odds are right.** They're compared with a count of every possible order of a small deck and of the real deck's last week, and with cases worked out by hand. In generated games, none of the five days rules out what then comes.
 - **The last day's buttons say what then happens.** In 16 drawn summers, each button is read and pressed, and its rain and lost crops are compared with the ledger and the gauges, by day and by night. Its lines are all in the description that a screen reader is given, and the longest list fits a phone 390 wide.
+- **Old saves open as the same summers.** site/src/old_saves has four whole saves, as the text that was stored, and the summers that they give when they're played to the end. **These must never be updated to suit a change.**
 - **Tabs and storage.** No button in a tab that has fallen behind changes the newer game, no shuffle is dealt twice however a summer ends, and the saved record book catches up after storage has been full.
 - The calendar, the hearts, the storm's name, and the figures and drawings on the page.
 
@@ -70,7 +71,8 @@ Indexes and sums that the compiler couldn't prove safe are checked at run time, 
 | words.stet, news.stet, legend.stet | What the page says |
 | scene/ | The picture of the village, in SVG |
 | views/ | The card table and the panels round it |
+| old_saves/ | Saves that every version has to open as the same summers |
 
-A game is saved as its seeds and moves, so a change to the packets or to how they're shuffled also changes the summers that the tests play.
+A game is saved as its seeds and moves, so the tables in almanac.stet, and how it and deck.stet draw their random numbers, are part of what a save means. So is Stet's `random`, which promises the same numbers from one release to the next.
 
 The page uses Stet's look, icons, dialog, shortcuts and data table. The calendar and the forecast are lists of days and not data tables, since there's nothing in them to sort or select. Toasts, tooltips and tabs were left out so that all that bears on a choice stays on the page.

@@ -23,8 +23,7 @@ REFUSE_THREE = "uaaaaaauaaaaaaauaaaaaaaaaaaa"
 REFUSE_LATE = "a" * 22 + "u" * 6
 
 # Each pair has two shuffles, a plan, and the first day on which they turn different cards. They
-# were found by trying a few million seeds with almanac 1, and have to be found again if the
-# packets or the shuffle change.
+# were found by trying a few million seeds with almanac 1.
 PAIRS = [
     # These were dealt in different orders.
     (8, 16, ACCEPT_ALL, 5),

@@ -1,5 +1,6 @@
 // A game is saved as its seeds and its moves. It's loaded by playing them again, so even a save
-// that was edited by hand gives a game that keeps the rules.
+// that was edited by hand gives a game that keeps the rules. So the calendar, the cards and the
+// landing places that a pair of seeds gives must never change, and old_saves/ holds them to that.
 import json { Json }
 import ./almanac { Almanac }
 import ./forecast { forecast }
