@@ -11,19 +11,13 @@ It's written in Stet, whose pages are experimental. It has only been tried in Ch
     stet test           # runs the tests. With --scripts, it runs test/ too, which needs Python 3.10
     stet release        # writes the site to site/dist
 
-## Questions for the owner
-
-- **Should the last night's rain be refusable?** The spec says that any rain card can be refused, and that refused rain never vanishes. At the end they conflict, and here the second wins: what's left falls unrefused, including cards that refusals pushed past day 28 and that were never turned. It could instead be counted against the player as rain still owed.
-- **Does cheating matter?** The shuffle's seed is in the browser's storage, where anyone can read it. Only a server could hide it.
-- **Is a lost minute acceptable?** A browser that's killed can lose its last minute of saves, and a reload loses any that failed. Those cards then come again in the same order. Stet's `:unsent` storage outlasts a crash, but existing saves would have to be moved there.
-
 ## The rules
 
 [SPEC.md](SPEC.md) gives the idea. These are the details that were decided here.
 
 - **The deck** is four packets of seven cards, each shuffled by itself. You're shown what's in each packet.
 - **Refused rain** grows by one unit, goes back under one, two or three cards with equal chance, and merges with the rain directly above and below it. If there are too few cards, it goes to the bottom. If the deck runs out, the remaining days are sunny.
-- **On the last night,** after day 28, the umbrella is put away and all the rain left in the deck falls at once. Otherwise, rain that was refused late would vanish.
+- **On the last night,** after day 28, the umbrella is put away and all the rain left in the deck falls at once. It can't be refused, even if it's on cards that were never turned. Otherwise, rain that was refused late would vanish.
 - **The last day's buttons** also tell of that night, since nothing is left to chance by then. After its lines for the day, each gives all the rain that will fall tonight, and then the crops that will drown in it, from left to right. The rain and the lost crops that a button tells of are exactly what follows from pressing it, and come only from what the player could know. Those crops still drown only when the last night is faced.
 - **Gardens** start with 12 units of water. Rain adds its size, sunshine takes 2 and a scorcher takes 3. Any day under the umbrella takes 1, and a dry card that's refused is discarded. A crop wilts for good on reaching either of its printed limits, and earns 3 hearts if it lives to be picked.
 - **Events** earn 1 to 3 hearts. Duck races need rain, and the rest need a dry day.
@@ -32,13 +26,18 @@ It's written in Stet, whose pages are experimental. It has only been tried in Ch
 - **If the browser can't save,** the page says so and plays on. The game and the record book are saved with the next move that can be. If the save is cleared, a new summer is dealt.
 - **A saved summer always opens as the same summer,** in every later version, with the same calendar, cards and landing places for refused rain. What a save means will never change, so saves have no version.
 
+## Accepted limits
+
+- **A player can cheat, but only themselves.** The shuffle's seed is in the browser's storage, where they can read it.
+- **A browser that's killed may lose its last minute of moves,** and a reload loses any that couldn't be saved. Those cards then come again in the same order. The saves stay where they are, in the browser's local storage.
+
 ## What's proved
 
 These hold for every game, in any call that returns. Most of the claims are in site/src/rules, and each line ends with where its proof stops.
 
 - **Rain never vanishes.** What was dealt, plus one unit for each refusal, always equals what has fallen, is face up or is in the deck. By the end, none is in the deck. The ledger's count of the deck is right, though it never looks there. What's in each packet is only tested.
 - **The deck is dealt and drawn as the rules say.** It's the packets in order, each with just its own cards. Each day turns the top card, or a sun if there's none, and leaves the rest in order. That every shuffle is equally likely is only tested.
-- **Any card can be refused, and refused rain goes back where it should.** It grows by exactly one, goes under one, two or three cards, or all of them if there are fewer, and merges with just the rain directly above and below it. Every other card keeps its order, and no other choice changes the deck. That the three depths are equally likely is only tested.
+- **Any card that's turned can be refused, and refused rain goes back where it should.** It grows by exactly one, goes under one, two or three cards, or all of them if there are fewer, and merges with just the rain directly above and below it. Every other card keeps its order, and no other choice changes the deck. That the three depths are equally likely is only tested.
 - **The forecast never reveals the order of the deck.** Two games with the same calendar and moves have the same forecast for as long as they turn the same cards, however they were shuffled and wherever their refused rain went. So does the rest of their `Summer`, which is what the page is drawn from, buttons included. The proof, in secrecy.stet, stops at the `Summer`. That play.stet gives the views nothing else about the deck is only tested.
 - **A crop wilts if its water reaches one of its limits, and for no other reason.** From its planting to its last day, it gets each day's weather once and in order, as the card and the choice made it, and the last night's if it's still in the ground. It stays as it was when it first wilted, and one that's kept alive through its last day is picked. The planting dates, which crops count as today's, and printing the same limits on their labels are only tested.
 - **The last day's buttons are drawn from just what follows.** A button's preview is the very `Summer` that pressing it gives. On 28 July, and on no other day, it goes on to the night: its rain is what then falls, and its drowned crops are just those that wilt that night. The proof, in foresight.stet, stops at that preview. Putting it into words, and listing each crop once in the beds' order, are only tested.
