@@ -114,6 +114,7 @@ pub spec fn are_the_losses(lost: [Garden], before: [Garden], after: [Garden]) ->
   }
 }
 
+// If a night's rain falls as it was told, the crops that it named are the ones that are lost.
 pub proof fn night_names_its_losses(evening: Summer, night: Night, end: Summer) {
   require evening.diary.size == days_in_summer and night.rain >= 0
   require evening.night_to_come() returns _, evening.night_to_come() == night
