@@ -26,6 +26,17 @@ It's written in Stet, whose pages are experimental. It has only been tried in Ch
 - **If the browser can't save,** the page says so and plays on. The game and the record book are saved with the next move that can be. If the save is cleared, a new summer is dealt.
 - **A saved summer always opens as the same summer,** in every later version, with the same calendar, cards and landing places for refused rain. What a save means will never change, so saves have no version.
 
+### Rivals
+
+- **Every summer has a rival on the same deal:** the same calendar and shuffled packets, with the first refused showers going equally deep, then the second, and so on. Each has their own deck and gardens. A rival's summer is exactly what a player gets by making those choices on that deal.
+- **The Verger** is the rival unless a friend is, in old saves too. On each card he takes the choice that's worth more: the hearts from that day's event, less 3 for each crop that wilts that day (on 28 July, that night too). On a tie he accepts. He chooses only from what he could know.
+- **Until the last night is over,** the page shows only the rival's name, and nothing on it depends on their cards, choices or hearts. The ending then gives the result, and the record book's "Against" has their name and hearts. Earlier lines leave that blank.
+- **"Compare summers"** has each day's cards, choices, hearts so far and the crops lost that day, and then the last night and the storms. It marks the first day on which the choices differed.
+- **A name** is trimmed and cut to 20 characters, where a letter with its accents, or an emoji, counts as one. It's shown as plain text. A blank one is "A friend", or "a friend" inside a sentence and in the record book.
+- **A challenge link** carries the deal, the choices and the name after its `#`, so no server sees them. It must work in every later version. The page takes whatever follows a `#` for a challenge, and removes it from the address bar as soon as it has read it. If it's cut short or garbled, the page says so.
+- **What a link does** depends on its deal's past in this browser. If it's being played now, the game carries on with its present rival, even before the first card. If it was finished here, that summer is compared with the link's. If it was given up after a card was turned, the page says that its cards have been seen. Otherwise it's offered. No link lets a browser start again on a deal of which it has turned a card.
+- **"Take it on"** is a way of starting over, and follows the same rules. The deal's past is looked at again when it's pressed, since another tab may have played it meanwhile. Every other way of starting a summer gives a fresh shuffle against the Verger.
+
 ## Accepted limits
 
 - **A player can cheat, but only themselves.** The shuffle's seed is in the browser's storage, where they can read it.
