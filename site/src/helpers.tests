@@ -10,6 +10,7 @@
 import json
 import test_tabs { BrowserTab, open_blank_tab }
 import ./rules/saved_game { Move, SavedGame }
+import ./rules/summer { Summer }
 
 // Opens a game in which these choices have been made, one for each day.
 pub fn open_game(choices: [Move] = [], almanac_seed: Int = 1, shuffle_seed: Int = 1) -> BrowserTab {
@@ -26,4 +27,24 @@ pub fn refused(days: Int) -> List<Move> { List.filled(days, Move.umbrella) }
 // A plan has a letter for each day: A to accept, and U for the umbrella.
 pub fn planned(plan: Str) -> List<Move> {
   plan.bytes.map(letter => if letter == 'A' { Move.accept } else { Move.umbrella })
+}
+
+pub fn finished_game(almanac_seed: Int, shuffle_seed: Int, plan: Str) -> SavedGame {
+  moves = planned(plan).flat_map(choice => [Move.turn, choice]) + [Move.turn]
+  SavedGame { almanac_seed, shuffle_seed, moves }
+}
+
+pub fn choices_of(summer: Summer) -> Text {
+  summer.diary.map(day => if day.choice == :accept { "A" } else { "U" }).join("")
+}
+
+// S is sunshine, H a scorcher and a number rain, with a comma between the weeks.
+pub fn cards_of(summer: Summer) -> Text {
+  cards: List<Text> = summer.diary.map(day => match day.card {
+    :sun => "S"
+    :scorcher => "H"
+    :rain(units) => "{units}"
+  })
+
+  cards.chunks(7).map(week => week.join(" ")).join(", ")
 }

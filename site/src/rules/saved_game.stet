@@ -2,13 +2,16 @@
 // that was edited by hand gives a game that keeps the rules. So the calendar, the cards and the
 // landing places that a pair of seeds gives must never change, and old_saves/ holds them to that.
 import json { Json }
-import ./almanac { Almanac }
+import ./almanac { Almanac, days_in_summer }
 import ./forecast { forecast }
 import ./game { Game }
+import ./rival { Contest, Deal, Plan }
 import ./summer { Night, Summer, are_the_losses, night_names_its_losses }
+import ./verger { verger_choice }
 import ./weather { Card, Choice, Day }
 
 part foresight
+part rivalry
 part secrecy
 
 pub type Move = turn | accept | umbrella

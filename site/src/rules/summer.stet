@@ -96,6 +96,10 @@ pub fn Summer.gardens_ended_on(self, day: Int) -> List<Garden> {
     .filter(garden => garden.health != :growing)
 }
 
+pub fn Summer.crops_lost_on(self, day: Int) -> List<Garden> {
+  @gardens_ended_on(day).filter(garden => garden.is_wilted())
+}
+
 pub data Night { rain: Int, drowned: List<Garden> }
 
 // What the last night will bring, if it's all that's left. Nothing is left to chance by then, since

@@ -1,0 +1,39 @@
+// Plays a rival's summer. It goes through the same moves as the player's, on a deck of its own.
+part of saved_game
+
+pub fn SavedGame.deal(self) -> Deal {
+  Deal { almanac_seed: @almanac_seed, shuffle_seed: @shuffle_seed }
+}
+
+fn first_morning(deal: Deal) -> Game {
+  dealt(SavedGame { almanac_seed: deal.almanac_seed, shuffle_seed: deal.shuffle_seed })
+}
+
+fn move_for(choice: Choice) -> Move {
+  if choice is :accept { :accept } else { :umbrella }
+}
+
+fn summer_from(deal: Deal, plan: Plan) -> Summer {
+  var game = first_morning(deal)
+  for choice in plan { game = after(after(game, :turn), move_for(choice)) }
+  after(game, :turn).summer
+}
+
+fn verger_plan(deal: Deal) -> Plan {
+  var game = first_morning(deal), plan = List<Choice>()
+  for _ in 0..days_in_summer {
+    game = after(game, :turn)
+    choice = verger_choice(game.summer)
+    game = after(game, move_for(choice))
+    plan.push(choice)
+  }
+
+  plan
+}
+
+// The rival's summer isn't even played until the player's last night is over.
+pub fn SavedGame.contest(self) -> Contest? {
+  mine = @replay().summer
+  if mine.stage is not :over(_) { return none }
+  Contest { mine, theirs: summer_from(@deal(), verger_plan(@deal())) }
+}

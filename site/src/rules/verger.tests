@@ -1,0 +1,43 @@
+import ./saved_game { Move, SavedGame }
+import ../helpers { cards_of, choices_of, finished_game }
+
+fn vergers_summer(almanac_seed: Int, shuffle_seed: Int) -> Summer {
+  game = finished_game(almanac_seed, shuffle_seed, "A".repeat(28))
+  game.contest()?.theirs else panic("the summer is over")
+}
+
+test "the Verger turns his own cards, and makes his own choices" {
+  summer = vergers_summer(326, 10113)
+  expect choices_of(summer) == "AAAAUUAAAUAAAAUAAUAUAAAUUAAA"
+  expect cards_of(summer) == "2 S S S 2 1 7, S H H 3 S 2 S, 3 S 2 7 S 2 S, 8 S 4 10 H 11 S"
+  expect summer.tally().hearts == 51 and summer.stage == :over(0)
+  expect choices_of(vergers_summer(411, 12748)) == "AUAUUAUUUAUAAUUUAAUUAUUAUAAA"
+}
+
+test "on 28 July he accepts rain that drowns a crop, if it would drown that night anyway" {
+  summer = vergers_summer(429, 13306)
+  expect choices_of(summer) == "UAAAAAAAAUAUAUUUAUUUUUAAUAUA" and summer.tally().hearts == 38
+  expect summer.diary[27].card == :rain(25)
+  expect summer.crops_lost_on(27).map(garden => garden.planting.crop) == [:sunflowers]
+}
+
+// The Verger as a player who tries each button on a copy of the save, and reads the tally.
+fn worth_by_trying(save: SavedGame, move: Move) -> Int {
+  var tried = SavedGame { ..save, moves: save.moves + [move] }
+  if tried.moves.size == 2 * 28 { tried.moves.push(:turn) }
+  tally = tried.replay().summer.tally()
+  tally.hearts - 3 * tally.picked_crops - 3 * tally.failed_crops
+}
+
+test "his summer is that of a player who follows his rule" (almanac_seed: u32, shuffle_seed: u32) {
+  set_time_limit(120s)
+  var save = SavedGame { almanac_seed, shuffle_seed }
+  for _ in 0..28 {
+    save.moves.push(:turn)
+    is_refused = worth_by_trying(save, :umbrella) > worth_by_trying(save, :accept)
+    save.moves.push(if is_refused { :umbrella } else { :accept })
+  }
+
+  save.moves.push(:turn)
+  expect vergers_summer(almanac_seed, shuffle_seed) == save.replay().summer
+}
