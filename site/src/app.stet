@@ -33,15 +33,15 @@ view Page() {
     <main>
       <div class="scene-area"><Scene summer={play.summer}/></div>
       <div class="table-area">
-        if play.summer.stage is :over(last_rain) {
+        if play.summer.stage is :over(last_rain) and play.contest is some(contest) {
           <Ending
-            summer={play.summer}
+            contest={contest}
             last_rain={last_rain}
             on.new_summer={await play.start_new_summer()}
             on.retry={await play.retry_calendar()}
           />
         } else {
-          <CardTable summer={play.summer} on.move={play.make(value)}/>
+          <CardTable summer={play.summer} rival={play.rival} on.move={play.make(value)}/>
         }
       </div>
       <div class="gauge-area"><Gauges summer={play.summer}/></div>

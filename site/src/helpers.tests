@@ -9,14 +9,20 @@
 // sunflowers, pumpkins, tomatoes and carrots.
 import json
 import test_tabs { BrowserTab, open_blank_tab }
+import ./rules/rival { Friend }
 import ./rules/saved_game { Move, SavedGame }
 import ./rules/summer { Summer }
+import ./rules/weather { Choice }
 
 // Opens a game in which these choices have been made, one for each day.
 pub fn open_game(choices: [Move] = [], almanac_seed: Int = 1, shuffle_seed: Int = 1) -> BrowserTab {
   moves = choices.flat_map(choice => [Move.turn, choice])
-  tab = open_blank_tab()
-  tab.store(:local, "game", json.encode(SavedGame { almanac_seed, shuffle_seed, moves }))
+  open_saved(SavedGame { almanac_seed, shuffle_seed, moves })
+}
+
+pub fn open_saved(game: SavedGame, browser: Str = "tab") -> BrowserTab {
+  tab = open_blank_tab(browser: browser)
+  tab.store(:local, "game", json.encode(game))
   tab.visit("/")
   tab
 }
@@ -33,6 +39,17 @@ pub fn finished_game(almanac_seed: Int, shuffle_seed: Int, plan: Str) -> SavedGa
   moves = planned(plan).flat_map(choice => [Move.turn, choice]) + [Move.turn]
   SavedGame { almanac_seed, shuffle_seed, moves }
 }
+
+pub fn friend_who_chose(name: Str, plan: Str) -> Friend {
+  Friend {
+    name,
+    plan: plan.bytes.map(letter => if letter == 'A' { Choice.accept } else { Choice.umbrella }),
+  }
+}
+
+// Ann's choices on deal 326 and 10113, which earn her 31 hearts, and the Verger's, which earn 51.
+pub const anns_plan = "UAAUAUUAUUUAUUAAAUAUAAAUAUUA"
+pub const vergers_plan = "AAAAUUAAAUAAAAUAAUAUAAAUUAAA"
 
 pub fn choices_of(summer: Summer) -> Text {
   summer.diary.map(day => if day.choice == :accept { "A" } else { "U" }).join("")

@@ -1,4 +1,5 @@
-// The game in progress. The views are given only `summer`, and never the deck or its seed.
+// The game in progress. The views are given `summer` and the rival's name, and never the deck or
+// its seed. The rival's summer comes only at the end.
 import storage
 import widgets/dialog
 import ./record_book { RecordBook }
@@ -12,6 +13,8 @@ live saved = storage.slot("game", @spare_game)
 live record_book = storage.slot("records", RecordBook {})
 
 pub live summer = @saved.value.replay().summer
+pub live rival = @saved.value.rival()
+pub live contest = if @summer.stage is :over(_) { @saved.value.contest() } else { none }
 pub live past_summers = @record_book.value.summers
 
 fn new_seed() -> Int { Random.below(seed_count) }
@@ -38,10 +41,7 @@ task save_book_again {
 pub fn make(move: Move) {
   seen = copy @saved.value
   is_kept = @saved.change(it => it.add(move, seen))
-  if is_kept and @summer.stage is :over(_) {
-    finished = @summer
-    @record_book.change(it => it.add(finished))
-  }
+  if is_kept and @contest is some(finished) { @record_book.change(it => it.add(finished)) }
 }
 
 pub fn start_new_summer() { await deal(new_seed()) }

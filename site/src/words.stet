@@ -1,5 +1,6 @@
 // What the page calls things.
 import ./rules/almanac { Occasion, days_in_week, last_night }
+import ./rules/rival { Rival }
 import ./rules/weather { Card }
 
 const weekdays: List<Text> = [
@@ -46,6 +47,14 @@ pub table occasion_name(occasion: Occasion) -> Str {
 
 pub fn wish(occasion: Occasion) -> Str {
   if occasion.needs_rain { "needs rain" } else { "needs a dry day" }
+}
+
+pub fn rival_name(rival: Rival, is_first_word: Bool = false) -> Str {
+  match rival {
+    :verger => if is_first_word { "The Verger" } else { "the Verger" }
+    :friend("") => if is_first_word { "A friend" } else { "a friend" }
+    :friend(name) => name
+  }
 }
 
 expect long_date(0) == "Monday 1 July" and short_date(27) == "Sun 28"

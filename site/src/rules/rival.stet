@@ -1,4 +1,5 @@
 // What two players share, and what sets their summers apart.
+import json { Json }
 import ./almanac { days_in_summer }
 import ./summer { Summer }
 import ./weather { Choice }
@@ -9,5 +10,12 @@ pub data Deal { almanac_seed: Int, shuffle_seed: Int }
 // A choice for each day of a summer.
 pub type Plan = List<Choice> where it.size == days_in_summer
 
+// The name may be blank.
+pub data Friend { name: Text, plan: Plan }
+pub Friend is Json
+
+// All that the page may know of a rival until the last night is over.
+pub type Rival = verger | friend(name: Text)
+
 // Two finished summers on one deal.
-pub data Contest { mine: Summer, theirs: Summer }
+pub data Contest { mine: Summer, rival: Rival, theirs: Summer }

@@ -5,6 +5,10 @@ pub fn SavedGame.deal(self) -> Deal {
   Deal { almanac_seed: @almanac_seed, shuffle_seed: @shuffle_seed }
 }
 
+pub fn SavedGame.rival(self) -> Rival {
+  if @friend is some(friend) { :friend(friend.name) } else { :verger }
+}
+
 fn first_morning(deal: Deal) -> Game {
   dealt(SavedGame { almanac_seed: deal.almanac_seed, shuffle_seed: deal.shuffle_seed })
 }
@@ -35,5 +39,6 @@ fn verger_plan(deal: Deal) -> Plan {
 pub fn SavedGame.contest(self) -> Contest? {
   mine = @replay().summer
   if mine.stage is not :over(_) { return none }
-  Contest { mine, theirs: summer_from(@deal(), verger_plan(@deal())) }
+  plan = if @friend is some(friend) { friend.plan } else { verger_plan(@deal()) }
+  Contest { mine, rival: @rival(), theirs: summer_from(@deal(), plan) }
 }

@@ -5,7 +5,7 @@ import json { Json }
 import ./almanac { Almanac, days_in_summer }
 import ./forecast { forecast }
 import ./game { Game }
-import ./rival { Contest, Deal, Plan }
+import ./rival { Contest, Deal, Friend, Plan, Rival }
 import ./summer { Night, Summer, are_the_losses, night_names_its_losses }
 import ./verger { verger_choice }
 import ./weather { Card, Choice, Day }
@@ -17,8 +17,15 @@ part secrecy
 pub type Move = turn | accept | umbrella
 pub Move is Json
 
-// The seeds are separate so that the calendar says nothing about the shuffle.
-pub data SavedGame { almanac_seed: Int, shuffle_seed: Int, moves: List<Move> = [] }
+// The seeds are separate so that the calendar says nothing about the shuffle. If there's no friend,
+// the rival is the Verger.
+pub data SavedGame {
+  almanac_seed: Int,
+  shuffle_seed: Int,
+  moves: List<Move> = [],
+  friend: Friend? = none,
+}
+
 pub SavedGame is Json
 
 spec fn is_in_turn(summer: Summer, move: Move) -> Bool {

@@ -1,8 +1,14 @@
 // The weather cards, and what the umbrella makes of them.
+import json { Json }
 
 pub type Units = Int where it >= 1
 pub type Card = sun | scorcher | rain(Units)
 pub type Choice = accept | umbrella
+
+pub Choice is Json {
+  accept as "A"
+  umbrella as "U"
+}
 
 // The weather that reaches the ground.
 pub type Sky = shade | sun | scorcher | rain(Units)

@@ -101,6 +101,7 @@ button:focus-visible { outline: 3px solid var(--sun); outline-offset: 3px; }
 .report p { font: italic 1.1rem/1.3 var(--font-heading); }
 .news { color: var(--good); font-weight: 700; }
 .news.bad { color: var(--bad); }
+.against { font-size: 0.8rem; text-align: center; opacity: 0.85; overflow-wrap: anywhere; }
 
 @media (width < 72rem) {
   .card-table { gap: 0.5rem; padding: 0.7rem; }

@@ -1,13 +1,15 @@
 // Where the game is played: the deck, today's card, and the choice to make about it.
 import ../news { News, diary_entry, latest_news, losses_tonight, rain_tonight }
+import ../rules/rival { Rival }
 import ../rules/saved_game { Move }
 import ../rules/summer { Summer }
 import ../rules/weather { Card, Choice, Day }
 import ../words { long_date, occasion_name, signed, wish }
 import ./card { CardBack, CardFace }
 import ./marks { Hearts, OccasionIcon }
+import ./result { RivalName }
 
-pub view CardTable(summer: Summer, on.move: Move) {
+pub view CardTable(summer: Summer, rival: Rival, on.move: Move) {
   <section class="card-table" aria-label="Today's card">
     <Today summer={summer}/>
     <div class="cards">
@@ -32,6 +34,7 @@ pub view CardTable(summer: Summer, on.move: Move) {
     <div class="report" role="status">
       if summer.stage is not :turned(_) { <Report summer={summer}/> }
     </div>
+    <p class="against">"Playing against " <RivalName rival={rival}/></p>
   </section>
 }
 

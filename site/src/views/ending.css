@@ -13,6 +13,7 @@ header { display: grid; gap: 0.3rem; text-align: center; }
 .last-rain { font-size: 0.8rem; opacity: 0.85; }
 h2 { font-size: 1.65rem; }
 .total b { color: var(--sun); font: 700 3.4rem/1 var(--font-heading); }
+.result { font: 700 1.15rem var(--font-heading); overflow-wrap: anywhere; }
 
 dl { display: grid; grid-template-columns: repeat(4, 1fr); gap: 0; margin: 0; padding: 0.6rem 0.3rem; border-radius: 0.7rem; background: var(--paper); text-align: center; }
 dl div { display: flex; flex-direction: column-reverse; justify-content: start; color: var(--good); }

@@ -1,9 +1,11 @@
 // The final tally, which takes the place of the card table.
 import ../legend { storm_name, storm_story, verdict }
-import ../rules/summer { Summer }
+import ../rules/rival { Contest }
 import ./card { CardFace }
+import ./result { Result }
 
-pub view Ending(summer: Summer, last_rain: Int, on.new_summer, on.retry) {
+pub view Ending(contest: Contest, last_rain: Int, on.new_summer, on.retry) {
+  summer = contest.mine
   tally = summer.tally()
 
   <section class="ending" aria-label="The end of the summer" tabindex="-1" autofocus>
@@ -17,6 +19,7 @@ pub view Ending(summer: Summer, last_rain: Int, on.new_summer, on.retry) {
       </p>
       <h2>{verdict(tally.hearts)}</h2>
       <p class="total"><b>"{tally.hearts}"</b> " of {tally.possible_hearts} hearts"</p>
+      <p class="result"><Result contest={contest}/></p>
     </header>
     <dl>
       <div><dt>"Happy events"</dt><dd>"{tally.happy_events}"</dd></div>

@@ -7,6 +7,7 @@ pub view Records(summers: List<PastSummer>, on.close) {
   live columns = [
     data_table.column("number", "Summer", width: 90, numeric: true),
     data_table.column("hearts", "Hearts", width: 100, numeric: true),
+    data_table.column("against", "Against", width: 220),
     data_table.column("failed_crops", "Failed crops", width: 130, numeric: true),
     data_table.column("storm", "Remembered for", width: 290),
     data_table.column("storm_units", "Units", width: 80, numeric: true),
@@ -19,7 +20,7 @@ pub view Records(summers: List<PastSummer>, on.close) {
     is_paged: false,
   )
 
-  <dialog.Dialog aria-label="Record book" style.width="48rem" on.close={on.close()}>
+  <dialog.Dialog aria-label="Record book" style.width="62rem" on.close={on.close()}>
     <h2>"The parish record book"</h2>
     if summers.is_empty() {
       <p>"Finish a summer, and it will be written here, storm and all."</p>

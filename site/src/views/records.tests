@@ -22,8 +22,8 @@ test "each summer is recorded once, however many tabs are open, with the best fi
   tab.reload()
   tab.click("Record book")
   expect tab.texts(css("tbody :is(td, th)")).filter(cell => cell != "") == [
-    "2", "30", "4", "The Last Night Downpour", "5",
-    "1", "29", "4", "The Picnic Downpour", "4",
+    "2", "30", "the Verger, 47", "4", "The Last Night Downpour", "5",
+    "1", "29", "the Verger, 47", "4", "The Picnic Downpour", "4",
   ]
 }
 
@@ -54,4 +54,18 @@ test "whenever storage is full, a summer that can't be gone back to is recorded 
       expect hearts == [29]
     }
   }
+}
+
+test "a new line has the rival's hearts, and one from before there were rivals is left blank" {
+  set_time_limit(120s)
+  tab = open_game(choices: accepted(28), almanac_seed: 411, shuffle_seed: 12748)
+  tab.store(
+    :local,
+    "records",
+    `{"summers":[{"number":1,"hearts":40,"failed_crops":2,"storm":"The Picnic Storm","storm_units":7}]}`,
+  )
+  tab.click("Face the last night")
+  tab.click("Record book")
+  expect tab.texts(css("thead th"))[2] == "Against"
+  expect tab.texts(css("tbody tr > :nth-child(3)")) == ["", "the Verger, 34"]
 }

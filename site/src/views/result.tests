@@ -1,0 +1,34 @@
+import test_tabs { css, open_tab }
+import ../helpers {
+  accepted, anns_plan, finished_game, friend_who_chose, open_game, open_saved, vergers_plan,
+}
+import ../rules/saved_game { SavedGame }
+
+with test_tabs
+
+test "a summer is played against the Verger, and the result waits for the last night" {
+  expect open_tab("/", browser: "new").is_visible("Playing against the Verger")
+  tab = open_game(choices: accepted(28), almanac_seed: 411, shuffle_seed: 12748)
+  expect tab.is_visible("Playing against the Verger") and tab.count(css(".result")) == 0
+  tab.click("Face the last night")
+  expect tab.texts(css(".result")) == ["You beat the Verger, 35 to 34"]
+}
+
+test "the Verger can win or tie" {
+  (game, line) = each(
+    (finished_game(326, 10113, anns_plan), "The Verger beat you, 51 to 31"),
+    (finished_game(411, 12748, "AUAUUAUUUAUAAUUUAAUUAUUAUAAA"), "You and the Verger tied on 34"),
+  )
+  expect open_saved(game).texts(css(".result")) == [line]
+}
+
+test "a friend is named as they typed it, and one with no name is a friend" {
+  (name, mine, theirs, line) = each(
+    ("ann", anns_plan, vergers_plan, "ann beat you, 51 to 31"),
+    ("Ann", anns_plan, anns_plan, "You and Ann tied on 31"),
+    ("", anns_plan, vergers_plan, "A friend beat you, 51 to 31"),
+    ("", vergers_plan, anns_plan, "You beat a friend, 51 to 31"),
+  )
+  game = SavedGame { ..finished_game(326, 10113, mine), friend: friend_who_chose(name, theirs) }
+  expect open_saved(game).texts(css(".result")) == [line]
+}
