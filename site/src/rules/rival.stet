@@ -19,3 +19,12 @@ pub type Rival = verger | friend(name: Text)
 
 // Two finished summers on one deal.
 pub data Contest { mine: Summer, rival: Rival, theirs: Summer }
+
+// The first day on which the two chose differently.
+pub fn Contest.parting_day(self) -> Int? {
+  for day in 0..days_in_summer {
+    if @mine.diary[day].choice != @theirs.diary[day].choice { return day }
+  }
+
+  none
+}

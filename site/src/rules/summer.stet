@@ -22,6 +22,12 @@ pub fn Summer.after(take self, choice: Choice) -> Summer {
   self
 }
 
+// How things stood once a day that has been played was over. The last night counts as a day.
+pub fn Summer.as_of(self, day: Int) -> Summer {
+  if day == last_night { return self }
+  Summer { almanac: @almanac, diary: @diary[..day + 1].list() }
+}
+
 pub fn Summer.rain_dealt(self) -> Int { @almanac.packets().sum(packet => packet.sum(rain_on)) }
 pub fn Summer.refusals(self) -> Int { @diary.count(is_refusal) }
 

@@ -2,9 +2,12 @@
 import ../legend { storm_name, storm_story, verdict }
 import ../rules/rival { Contest }
 import ./card { CardFace }
+import ./comparison { Comparison }
 import ./result { Result }
 
 pub view Ending(contest: Contest, last_rain: Int, on.new_summer, on.retry) {
+  var shows_comparison = false
+
   summer = contest.mine
   tally = summer.tally()
 
@@ -37,8 +40,10 @@ pub view Ending(contest: Contest, last_rain: Int, on.new_summer, on.retry) {
       </article>
     }
     <footer>
+      <button on.click={@shows_comparison = true}>"Compare summers"</button>
       <button class="primary" on.click={on.new_summer()}>"Another summer"</button>
       <button on.click={on.retry()}>"Same calendar, reshuffled"</button>
     </footer>
   </section>
+  if @shows_comparison { <Comparison contest={contest} on.close={@shows_comparison = false}/> }
 }
