@@ -33,10 +33,15 @@ view Page() {
     <main>
       <div class="scene-area"><Scene summer={play.summer}/></div>
       <div class="table-area">
-        if play.summer.stage is :over(last_rain) and play.contest is some(contest) {
+        if play.summer.stage is :over(last_rain)
+            and play.contest is some(contest)
+            and play.link is some(link) {
           <Ending
             contest={contest}
             last_rain={last_rain}
+            name={play.name}
+            link={link}
+            on.rename={play.rename(value)}
             on.new_summer={await play.start_new_summer()}
             on.retry={await play.retry_calendar()}
           />

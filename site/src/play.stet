@@ -1,8 +1,10 @@
 // The game in progress. The views are given `summer` and the rival's name, and never the deck or
 // its seed. The rival's summer comes only at the end.
+import browser
 import storage
 import widgets/dialog
 import ./record_book { RecordBook }
+import ./rules/challenge { tidy_name }
 import ./rules/saved_game { Move, SavedGame }
 
 const seed_count = 1_000_000_000
@@ -11,11 +13,19 @@ const seed_count = 1_000_000_000
 var spare_game = shuffled(new_seed())
 live saved = storage.slot("game", @spare_game)
 live record_book = storage.slot("records", RecordBook {})
+live name_slot = storage.slot<Text>("name", "")
+var origin = window.origin
 
 pub live summer = @saved.value.replay().summer
 pub live rival = @saved.value.rival()
 pub live contest = if @summer.stage is :over(_) { @saved.value.contest() } else { none }
 pub live past_summers = @record_book.value.summers
+pub live name = @name_slot.value
+
+// A link has the seeds in it, so there's none until the summer is over.
+pub live link = @saved.value.challenge_from(tidy_name(@name)).map(it => "{@origin}/#{it.code()}")
+
+pub fn rename(name: Str) { @name_slot.set(name) }
 
 fn new_seed() -> Int { Random.below(seed_count) }
 

@@ -42,3 +42,14 @@ pub fn SavedGame.contest(self) -> Contest? {
   plan = if @friend is some(friend) { friend.plan } else { verger_plan(@deal()) }
   Contest { mine, rival: @rival(), theirs: summer_from(@deal(), plan) }
 }
+
+// The player's own choices, once the last night is over.
+fn SavedGame.finished_plan(self) -> Plan? {
+  summer = @replay().summer
+  if summer.stage is not :over(_) { return none }
+  summer.diary.map(day => day.choice)
+}
+
+pub fn SavedGame.challenge_from(self, name: Str) -> Challenge? {
+  Challenge { deal: @deal(), friend: Friend { name, plan: try @finished_plan() } }
+}

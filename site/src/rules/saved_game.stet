@@ -3,6 +3,7 @@
 // landing places that a pair of seeds gives must never change, and old_saves/ holds them to that.
 import json { Json }
 import ./almanac { Almanac, days_in_summer }
+import ./challenge { Challenge }
 import ./forecast { forecast }
 import ./game { Game }
 import ./rival { Contest, Deal, Friend, Plan, Rival }

@@ -3,10 +3,20 @@ import ../legend { storm_name, storm_story, verdict }
 import ../rules/rival { Contest }
 import ./card { CardFace }
 import ./comparison { Comparison }
+import ./invitation { Invitation }
 import ./result { Result }
 
-pub view Ending(contest: Contest, last_rain: Int, on.new_summer, on.retry) {
+pub view Ending(
+  contest: Contest,
+  last_rain: Int,
+  name: Text,
+  link: Text,
+  on.rename: Text,
+  on.new_summer,
+  on.retry,
+) {
   var shows_comparison = false
+  var shows_invitation = false
 
   summer = contest.mine
   tally = summer.tally()
@@ -41,9 +51,20 @@ pub view Ending(contest: Contest, last_rain: Int, on.new_summer, on.retry) {
     }
     <footer>
       <button on.click={@shows_comparison = true}>"Compare summers"</button>
+      <button on.click={@shows_invitation = true}>"Challenge a friend"</button>
       <button class="primary" on.click={on.new_summer()}>"Another summer"</button>
       <button on.click={on.retry()}>"Same calendar, reshuffled"</button>
     </footer>
   </section>
-  if @shows_comparison { <Comparison contest={contest} on.close={@shows_comparison = false}/> }
+  if @shows_comparison {
+    <Comparison contest={contest} on.close={@shows_comparison = false}/>
+  }
+  if @shows_invitation {
+    <Invitation
+      name={name}
+      link={link}
+      on.rename={on.rename(value)}
+      on.close={@shows_invitation = false}
+    />
+  }
 }

@@ -1,0 +1,1 @@
+[role="status"] { min-height: 1lh; margin: 0; }
