@@ -3,6 +3,7 @@
 import browser
 import storage
 import widgets/dialog
+import ./past_deals
 import ./record_book { RecordBook }
 import ./rules/challenge { tidy_name }
 import ./rules/saved_game { Move, SavedGame }
@@ -46,6 +47,15 @@ task save_book_again {
   restart on @saved.value
 
   @record_book.change(_ => {})
+}
+
+fn note_deal(game: SavedGame) { past_deals.note(game.deal(), game.past()) }
+
+// This covers a save from before deals were noted, as well as each move.
+task note_present_deal {
+  restart on @saved.value
+
+  note_deal(@saved.value)
 }
 
 pub fn make(move: Move) {

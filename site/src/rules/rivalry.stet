@@ -43,13 +43,17 @@ pub fn SavedGame.contest(self) -> Contest? {
   Contest { mine, rival: @rival(), theirs: summer_from(@deal(), plan) }
 }
 
-// The player's own choices, once the last night is over.
-fn SavedGame.finished_plan(self) -> Plan? {
+// How far this game has been through its deal.
+pub fn SavedGame.past(self) -> Past {
   summer = @replay().summer
-  if summer.stage is not :over(_) { return none }
-  summer.diary.map(day => day.choice)
+  match summer.stage {
+    :over(_) => :finished(summer.diary.map(day => day.choice))
+    :face_down if summer.diary.is_empty() => :unseen
+    else => :seen
+  }
 }
 
 pub fn SavedGame.challenge_from(self, name: Str) -> Challenge? {
-  Challenge { deal: @deal(), friend: Friend { name, plan: try @finished_plan() } }
+  :finished(plan) = @past() else return none
+  Challenge { deal: @deal(), friend: Friend { name, plan } }
 }

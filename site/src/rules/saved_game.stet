@@ -6,6 +6,7 @@ import ./almanac { Almanac, days_in_summer }
 import ./challenge { Challenge }
 import ./forecast { forecast }
 import ./game { Game }
+import ./past { Past }
 import ./rival { Contest, Deal, Friend, Plan, Rival }
 import ./summer { Night, Summer, are_the_losses, night_names_its_losses }
 import ./verger { verger_choice }

@@ -1,0 +1,43 @@
+import test_tabs { BrowserTab }
+import ./helpers { accepted, anns_plan, finished_game, friend_who_chose, open_game, open_saved }
+
+with test_tabs
+
+fn noted(tab: BrowserTab, key: Str = "deal/1/1") -> Past? {
+  json.decode<Past>(try tab.stored(:local, key))
+}
+
+const all_accepted = Past.finished(friend_who_chose("", "A".repeat(28)).plan)
+
+test "a deal is noted at its first card, and not before" {
+  tab = open_game()
+  expect noted(tab) is none
+  tab.press("t")
+  expect noted(tab) == Past.seen
+}
+
+test "a deal's choices are noted on its last night, and stay after the next summer begins" {
+  tab = open_game(choices: accepted(28))
+  expect noted(tab) == Past.seen
+  for step in ["Face the last night", "Another summer", "Turn a card"] {
+    tab.click(step)
+    expect noted(tab) == all_accepted
+  }
+}
+
+test "a summer that was finished before there were rivals is noted when it's opened" {
+  tab = open_saved(finished_game(326, 10113, anns_plan))
+  expect noted(tab, key: "deal/326/10113") == Past.finished(friend_who_chose("", anns_plan).plan)
+}
+
+test "whenever storage is full, a deal is noted by the time that the game is saved" {
+  set_time_limit(120s)
+  tab = open_game(choices: accepted(28))
+  unfinished = tab.stored(:local, "game")
+  for step in ["Face the last night", "Another summer", "Turn a card"] {
+    tab.set_storage_full(each(false, true))
+    tab.click(step)
+    expect noted(tab)
+      == if tab.stored(:local, "game") == unfinished { Past.seen } else { all_accepted }
+  }
+}
