@@ -10,6 +10,7 @@ import ./views/ending { Ending }
 import ./views/gauges { Gauges }
 import ./views/help { commands }
 import ./views/ledger { Ledger }
+import ./views/link_dialog { LinkDialog }
 import ./views/masthead { Masthead }
 import ./views/outlooks { Outlooks }
 import ./views/packets { Packets }
@@ -61,6 +62,7 @@ view Page() {
       <div class="calendar-area"><Calendar summer={play.summer}/></div>
       <div class="packet-area"><Packets almanac={play.summer.almanac}/></div>
     </main>
+    <LinkDialog answer={play.answer} on.take_on={play.take_on()} on.close={play.close_answer()}/>
     <dialog.ConfirmDialog/>
   </div>
 }

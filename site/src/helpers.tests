@@ -9,7 +9,8 @@
 // sunflowers, pumpkins, tomatoes and carrots.
 import json
 import test_tabs { BrowserTab, open_blank_tab }
-import ./rules/rival { Friend }
+import ./rules/challenge { Challenge }
+import ./rules/rival { Deal, Friend }
 import ./rules/saved_game { Move, SavedGame }
 import ./rules/summer { Summer }
 import ./rules/weather { Choice }
@@ -64,4 +65,27 @@ pub fn cards_of(summer: Summer) -> Text {
   })
 
   cards.chunks(7).map(week => week.join(" ")).join(", ")
+}
+
+// Ann's link, as it is in old_links.tests.
+pub const anns_link = "/#5800a74ef59c43ebd738df862dd47b0548769d890c4ddd34cd7b67d7"
+
+pub fn link_from(
+  name: Str,
+  plan: Str,
+  deal: Deal = Deal { almanac_seed: 326, shuffle_seed: 10113 },
+) -> Text {
+  challenge = Challenge { deal, friend: friend_who_chose(name, plan) }
+  "/#{challenge.code()}"
+}
+
+pub fn play_days(tab: BrowserTab, plan: Str) {
+  for letter in plan.lower_ascii().chars {
+    tab.press("t")
+    tab.press("{letter}")
+  }
+}
+
+pub fn all_stored(tab: BrowserTab) -> List<(Text, Text?)> {
+  tab.stored_keys(:local).map(key => (key, tab.stored(:local, key)))
 }

@@ -1,12 +1,13 @@
 // The game in progress. The views are given `summer` and the rival's name, and never the deck or
 // its seed. The rival's summer comes only at the end.
 import browser
+import router
 import storage
 import widgets/dialog
 import ./past_deals
 import ./record_book { RecordBook }
-import ./rules/challenge { tidy_name }
-import ./rules/saved_game { Move, SavedGame }
+import ./rules/challenge { Challenge, tidy_name }
+import ./rules/saved_game { Answer, Move, SavedGame }
 
 const seed_count = 1_000_000_000
 
@@ -71,16 +72,52 @@ pub fn retry_calendar() { await deal(@saved.value.almanac_seed) }
 fn deal(almanac_seed: Int) {
   // Another tab may play on while the question is open, so this is taken before it's asked.
   seen = copy @saved.value
-  is_under_way = @summer.card_showing() is not none and @summer.stage is not :over(_)
-  if is_under_way
-      and not await dialog.confirm(
-        "Give up on this summer?",
-        accept: "Give up",
-        decline: "Keep playing",
-      ) {
-    return
-  }
-
+  if not await may_start_over() { return }
   next = shuffled(almanac_seed)
   @saved.change(it => it.start_over(next, seen))
+}
+
+fn may_start_over() -> Bool {
+  is_under_way = @summer.card_showing() is not none and @summer.stage is not :over(_)
+  if not is_under_way { return true }
+  await dialog.confirm("Give up on this summer?", accept: "Give up", decline: "Keep playing")
+}
+
+// The challenge in the latest link that was opened, and what the page has to say to it.
+var opened: Challenge? = none
+pub var answer = Answer.carry_on
+
+pub fn close_answer() { @answer = :carry_on }
+
+fn answer_to(challenge: Challenge) -> Answer {
+  @saved.value.answer(challenge, past_deals.past_of(challenge.deal))
+}
+
+task open_link {
+  restart on router.fragment()
+
+  code = router.fragment()
+  if code == "" { return }
+  @opened = Challenge.read(code)
+  @answer = if @opened is some(challenge) { answer_to(challenge) } else { :broken }
+  router.replace("/")
+}
+
+// Another tab may have played this deal while either question was open, so its past is looked up
+// again after each.
+pub action take_on() {
+  restart if running
+
+  challenge = copy @opened else return
+  close_answer()
+  seen = copy @saved.value
+  if answer_to(challenge) is :offer(_) {
+    if not await may_start_over() { return }
+    past = past_deals.past_of(challenge.deal)
+    @saved.change(it => it.take_on(challenge, past, seen))
+  }
+
+  // If it has been played meanwhile, the page says so. A tab that was only behind just catches up.
+  now = answer_to(challenge)
+  if now is not :offer(_) { @answer = now }
 }

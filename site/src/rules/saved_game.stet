@@ -13,6 +13,7 @@ import ./verger { verger_choice }
 import ./weather { Card, Choice, Day }
 
 part foresight
+part links
 part rivalry
 part secrecy
 
