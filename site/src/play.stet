@@ -90,7 +90,11 @@ pub var answer = Answer.carry_on
 pub fn close_answer() { @answer = :carry_on }
 
 fn answer_to(challenge: Challenge) -> Answer {
-  @saved.value.answer(challenge, past_deals.past_of(challenge.deal))
+  past = past_deals.past_of(challenge.deal)
+
+  // To a tab that has fallen behind, the deal that's being played would seem to have been given up.
+  if @saved.value.answer(challenge, past) is not :offer(_) { @saved.read_again() }
+  @saved.value.answer(challenge, past)
 }
 
 task open_link {
