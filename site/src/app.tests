@@ -1,5 +1,6 @@
-import test_tabs { css, open_tab }
-import ./helpers { accepted, open_game }
+import json
+import test_tabs { BrowserTab, css, open_tab }
+import ./helpers { accepted, anns_plan, finished_game, friend_who_chose, link_from, open_game }
 
 with test_tabs
 
@@ -66,4 +67,39 @@ test "the page fits a narrow screen, in play and at the end" {
   }
 
   expect tab.is_visible("Another summer")
+}
+
+test "the rules explain rivals and challenges" {
+  tab = open_game()
+  tab.click("How to play")
+  expect tab.has_text(css("dialog"), "the event's hearts, less 3 for each crop that wilts")
+  expect tab.has_text(css("dialog"), "“Challenge a friend” gives you a link to send")
+}
+
+fn fits_phone(tab: BrowserTab) -> Bool {
+  if tab.overflows_horizontally(css("html")) { return false }
+  if tab.count(css("dialog")) == 0 { return true }
+  box = tab.bounding_box(css("dialog"))
+  box.x >= 0.0 and box.x + box.width <= 390.0 and not tab.overflows_horizontally(css("dialog"))
+}
+
+test "a challenge fits a phone from its offer to its reply, even with the widest name" {
+  set_time_limit(180s)
+  name = "W".repeat(20)
+  tab = open_game()
+  tab.resize(390, 800)
+  tab.visit(link_from(name, anns_plan))
+  expect tab.is_visible("Not now") and fits_phone(tab)
+  tab.click("Take it on")
+  expect tab.is_visible("Playing against {name}") and fits_phone(tab)
+
+  friend = friend_who_chose(name, anns_plan)
+  game = SavedGame { ..finished_game(326, 10113, "A".repeat(28)), friend }
+  tab.store(:local, "game", json.encode(game))
+  expect tab.is_visible("{name} beat you, 31 to 30") and fits_phone(tab)
+  for button in ["Challenge a friend", "Compare summers", "How to play"] {
+    tab.click(button)
+    expect tab.count(css("dialog")) == 1 and fits_phone(tab)
+    tab.press("escape")
+  }
 }

@@ -2,7 +2,7 @@
 import ./summer { Summer, outcome_of }
 import ./weather { Choice, Day }
 
-const cost_of_a_crop = 3
+pub const cost_of_a_crop = 3
 
 // The hearts from today's event, less the crops that wilt today. On 28 July, the night counts too.
 fn worth(summer: Summer, choice: Choice) -> Int {

@@ -68,6 +68,14 @@ test "the last night has its own rain and losses" {
   expect entry(tab, 29, 3) == ["29 hearts", "Lost the sunflowers"]
 }
 
+test "the keyboard can reach the table, to scroll it" {
+  tab = compare(finished_game(326, 10113, anns_plan))
+  tab.press("tab")
+  expect tab.is_focused(css("dialog :has(> table)"))
+  tab.press("escape")
+  expect tab.is_focused("Compare summers")
+}
+
 test "both summers fit side by side on a phone, even with the widest name" {
   set_time_limit(120s)
   friend = friend_who_chose("W".repeat(20), "U".repeat(28))

@@ -5,6 +5,7 @@ import ../rules/almanac { days_in_summer }
 import ../rules/deck { deepest }
 import ../rules/garden { hearts_per_crop }
 import ../rules/saved_game { Move }
+import ../rules/verger { cost_of_a_crop }
 import ../rules/weather { Sky }
 import ../words { storm_units }
 import ./marks { CardChip }
@@ -40,6 +41,21 @@ pub view Help(on.close) {
     </p>
     <h3>"Events have wishes"</h3>
     <p>"Duck races need rain. Everything else needs a dry day, and the umbrella will do."</p>
+    <h3>"You have a rival"</h3>
+    <p>
+      "Your rival plays the same deal, with a deck and gardens of their own. You have the same calendar and shuffled packets, and your first refused showers go equally deep, then your second, and so on. "
+      "You learn who won after the last night, and “Compare summers” then shows you both, day by day."
+    </p>
+    <p>
+      "Unless it's a friend, it's the Verger. He takes the choice that's worth more that day: the event's hearts, less {cost_of_a_crop} for each crop that wilts. "
+      "On the last day he counts that night too, and on a tie he accepts."
+    </p>
+    <h3>"Challenging a friend"</h3>
+    <p>
+      "At the end, “Challenge a friend” gives you a link to send. Whoever opens it can play your deal against you. "
+      "If they send their own link back, open it in this browser to compare your summers. "
+      "Once you've turned a card of a deal, no link lets you start it again."
+    </p>
     <h3>"Keys"</h3>
     <shortcuts.Sheet commands={commands}/>
     <button class="primary" on.click={on.close()}>"Back to the village"</button>
