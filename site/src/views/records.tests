@@ -22,8 +22,8 @@ test "each summer is recorded once, however many tabs are open, with the best fi
   tab.reload()
   tab.click("Record book")
   expect tab.texts(css("tbody :is(td, th)")).filter(cell => cell != "") == [
-    "2", "30", "the Verger, 47", "4", "The Last Night Downpour", "5",
-    "1", "29", "the Verger, 47", "4", "The Picnic Downpour", "4",
+    "2", "30", "4", "The Last Night Downpour", "5", "the Verger, 47",
+    "1", "29", "4", "The Picnic Downpour", "4", "the Verger, 47",
   ]
 }
 
@@ -66,6 +66,26 @@ test "a new line has the rival's hearts, and one from before there were rivals i
   )
   tab.click("Face the last night")
   tab.click("Record book")
-  expect tab.texts(css("thead th"))[2] == "Against"
-  expect tab.texts(css("tbody tr > :nth-child(3)")) == ["", "the Verger, 34"]
+  expect tab.texts(css("thead th")).last() == "Against"
+  expect tab.texts(css("tbody tr > :last-child")) == ["", "the Verger, 34"]
+}
+
+test "a long name doesn't hide the rival's hearts" {
+  set_time_limit(120s)
+  tab = open_game()
+  against = "{"W".repeat(20)}, 31"
+  line = PastSummer {
+    number: 1,
+    hearts: 30,
+    failed_crops: 4,
+    storm: "The Picnic Storm",
+    storm_units: 7,
+    against,
+  }
+
+  tab.store(:local, "records", json.encode(RecordBook { summers: [line] }))
+  tab.resize(each(390, 1280), 800)
+  tab.click("Record book")
+  expect not tab.overflows_horizontally(css("tbody tr > :last-child"))
+  expect not tab.overflows_horizontally(css("dialog :has(> table)"))
 }
