@@ -1,5 +1,6 @@
 #!/usr/bin/env python3
 """Plays pairs of games on the built page, and checks that they're drawn alike until a card differs.
+A pair that differs only in the rival's choices has to be drawn alike until the last night.
 
 It compares the whole document after every move, so it would see a leak through a drawing, a label,
 a class or hidden text. A page test can't ask for that, which is why this is a script.
@@ -9,6 +10,7 @@ import functools
 import http.server
 import json
 import os
+import re
 import shutil
 import signal
 import subprocess
@@ -36,9 +38,12 @@ PAIRS = [
     (108043, 2098057, REFUSE_ALL, 13),
     (974862, 2267931, REFUSE_THREE, 19),
     (678293, 1242553, REFUSE_LATE, 27),
-    # No card tells these apart, so even their endings are the same.
+    # No card tells these apart, so even their endings are the same, but for the Verger's score.
     (82844, 546629, REFUSE_LATE, None),
 ]
+
+# These are two friends' choices on one deal, for a player who follows REFUSE_THREE.
+RIVALS = (ACCEPT_ALL, REFUSE_ALL)
 
 # Presses each button in turn, and returns the face-up card and the document before and after each.
 PLAY = """async buttons => {
@@ -121,19 +126,23 @@ class Browser:
             self.process.kill()
 
 
-def play(browser, url, shuffle_seed, buttons):
-    saved = json.dumps({"almanac_seed": 1, "shuffle_seed": shuffle_seed, "moves": []})
+def play(browser, url, shuffle_seed, buttons, **more):
+    saved = json.dumps({"almanac_seed": 1, "shuffle_seed": shuffle_seed, "moves": [], **more})
     browser.run("saved => { localStorage.clear(); localStorage.game = saved }", saved)
     browser.visit(url)
     return browser.run(PLAY, buttons)
 
 
-def check_pair(browser, url, one, other, plan, parting_day):
-    buttons = [
+def buttons_for(plan):
+    return [
         button
         for letter in plan
         for button in (".deck", ".choice-umbrella" if letter == "u" else ".choice-accept")
     ] + [".deck"]
+
+
+def check_pair(browser, url, one, other, plan, parting_day):
+    buttons = buttons_for(plan)
     if parting_day:
         buttons = buttons[: 2 * parting_day - 1]
 
@@ -142,12 +151,37 @@ def check_pair(browser, url, one, other, plan, parting_day):
         (card, _), (other_card, _) = steps.pop()
         if card == other_card:
             sys.exit(f"Shuffles {one} and {other} were meant to differ on day {parting_day}.")
+    else:
+        steps[-1] = [(card, without_result(page)) for card, page in steps[-1]]
 
+    check_alike(steps, f"Shuffles {one} and {other}")
+
+
+def without_result(ending):
+    """The Verger makes other choices, and so may turn cards that tell two shuffles apart."""
+    rest, count = re.subn(r'<p class="result\b.*?</p>', "", ending)
+    if count != 1:
+        sys.exit("The ending was meant to have one result.")
+    return rest
+
+
+def check_rivals(browser, url):
+    friends = [{"name": "Ann", "plan": list(plan.upper())} for plan in RIVALS]
+    games = [play(browser, url, 1, buttons_for(REFUSE_THREE), friend=it) for it in friends]
+    steps = list(zip(*games))
+    (_, ending), (_, other_ending) = steps.pop()
+    if ending == other_ending:
+        sys.exit("The two rivals were meant to give different results.")
+
+    check_alike(steps, "The two rivals")
+
+
+def check_alike(steps, names):
     for moves, ((_, page), (_, other_page)) in enumerate(steps):
         if page != other_page:
             tags = [html.replace("<", "\n<").splitlines() for html in (page, other_page)]
             print(*list(difflib.unified_diff(*tags, n=1, lineterm=""))[:30], sep="\n")
-            sys.exit(f"Shuffles {one} and {other} can be told apart after {moves} moves.")
+            sys.exit(f"{names} can be told apart after {moves} moves.")
 
 
 class QuietHandler(http.server.SimpleHTTPRequestHandler):
@@ -173,6 +207,7 @@ def main():
             browser.visit(url)
             for pair in PAIRS:
                 check_pair(browser, url, *pair)
+            check_rivals(browser, url)
         finally:
             browser.close()
 
