@@ -28,6 +28,7 @@ pub fn RecordBook.add(edit self, contest: Contest) {
     added.hearts == contest.mine.tally().hearts
       and added.failed_crops == contest.mine.tally().failed_crops
       and added.storm_units == contest.mine.greatest_storm()?.units
+      and added.against == "{rival_name(contest.rival)}, {contest.theirs.tally().hearts}"
   }
 
   summer = contest.mine

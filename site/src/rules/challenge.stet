@@ -60,9 +60,17 @@ fn from_bytes(bytes: [u8]) -> Challenge? {
   Challenge { deal, friend: Friend { name, plan: unpacked(bytes.load_be32(17)) } }
 }
 
+fn has_bit(bits: u32, day: Int) -> Bool { (bits >> day) & 1 == 1 }
+
 fn packed(plan: Plan) -> u32 {
+  claim every day, choice in plan { has_bit(result, day) == (choice is :umbrella) }
+
   var bits: u32 = 0
   for day in 0..days_in_summer {
+    invariant every other in 0..28 {
+      has_bit(bits, other) == (other < day and plan[other] is :umbrella)
+    }
+
     if plan[day] == :umbrella { bits |= u32(1) << day }
   }
 
@@ -70,16 +78,22 @@ fn packed(plan: Plan) -> u32 {
 }
 
 fn unpacked(bits: u32) -> Plan {
-  List.filled_by(days_in_summer, day => if (bits >> day) & 1 == 1 {
+  claim every day, choice in result { has_bit(bits, day) == (choice is :umbrella) }
+
+  List.filled_by(days_in_summer, day => if has_bit(bits, day) {
     Choice.umbrella
   } else {
     Choice.accept
   })
 }
 
+fn veil_at(at: Int) -> u8 { u8.wrap(at) *% 167 +% 89 }
+
 // This keeps the seeds and the choices from a glance, and no more. Doing it twice undoes it.
 fn veiled(bytes: [u8]) -> List<u8> {
-  List.filled_by(bytes.size, at => bytes[at] ^ (u8.wrap(at) *% 167 +% 89))
+  claim result.size == bytes.size and every at, byte in bytes { result[at] == byte ^ veil_at(at) }
+
+  List.filled_by(bytes.size, at => bytes[at] ^ veil_at(at))
 }
 
 fn sealed(take bytes: List<u8>) -> List<u8> {
@@ -93,4 +107,23 @@ fn unsealed(bytes: [u8]) -> [u8]? {
   end = bytes.size - crc_size
   if bytes.load_be32(end) != crc.crc32(0, bytes[..end]) { return none }
   bytes[..end]
+}
+
+// A code gives back just the challenge that it was made from, with its name tidied.
+pub proof fn code_reads_back(sent: Challenge) {
+  require sent.code() returns _, tidy_name(sent.friend.name) returns _
+
+  claim if Challenge.read(sent.code()) returns read {
+    read
+      == Challenge { ..sent, friend: Friend { ..sent.friend, name: tidy_name(sent.friend.name) } }
+  }
+
+  spec plain = sent.bytes()
+  prove unsealed(sealed(veiled(plain))) == some(veiled(plain))
+  prove if veiled(veiled(plain)) returns again { again == plain }
+  prove plain.size >= 21 and plain[0] == version and plain[21..] == sent.friend.name.bytes
+  prove plain.load_be64(1) == u64.wrap(sent.deal.almanac_seed)
+  prove plain.load_be64(9) == u64.wrap(sent.deal.shuffle_seed)
+  prove plain.load_be32(17) == packed(sent.friend.plan)
+  prove unpacked(packed(sent.friend.plan)) == sent.friend.plan
 }

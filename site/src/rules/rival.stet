@@ -22,6 +22,12 @@ pub data Contest { mine: Summer, rival: Rival, theirs: Summer }
 
 // The first day on which the two chose differently.
 pub fn Contest.parting_day(self) -> Int? {
+  claim every day in 0..(result else days_in_summer) {
+    @mine.diary[day].choice == @theirs.diary[day].choice
+  }
+
+  claim if result is some(day) { @mine.diary[day].choice != @theirs.diary[day].choice }
+
   for day in 0..days_in_summer {
     if @mine.diary[day].choice != @theirs.diary[day].choice { return day }
   }

@@ -17,19 +17,49 @@ fn move_for(choice: Choice) -> Move {
   if choice is :accept { :accept } else { :umbrella }
 }
 
+// What comes of turning a card and making a choice, once for each of these.
+spec fn after_days(start: Game, choices: [Choice]) -> Game {
+  last = choices.last() else return start
+  after(after(after_days(start, choices[..choices.size - 1]), :turn), move_for(last))
+}
+
+spec fn choices_in(summer: Summer) -> [Choice] { summer.diary.map(day => day.choice) }
+
 fn summer_from(deal: Deal, plan: Plan) -> Summer {
+  claim identical(result, after(after_days(first_morning(deal), plan), :turn).summer)
+  claim result.stage is :over(_) and choices_in(result) == plan
+
   var game = first_morning(deal)
-  for choice in plan { game = after(after(game, :turn), move_for(choice)) }
+  for day, choice in plan {
+    invariant identical(game, after_days(first_morning(deal), plan[..day]))
+    invariant game.summer.stage is :face_down and choices_in(game.summer) == plan[..day]
+
+    game = after(after(game, :turn), move_for(choice))
+  }
+
   after(game, :turn).summer
 }
 
 fn verger_plan(deal: Deal) -> Plan {
+  // He decides each day from what his own game shows once its card is turned, and nothing else.
+  claim every day, choice in result {
+    choice == verger_choice(after(after_days(first_morning(deal), result[..day]), :turn).summer)
+  }
+
   var game = first_morning(deal), plan = List<Choice>()
-  for _ in 0..days_in_summer {
+  for today in 0..days_in_summer {
+    invariant plan.size == today and identical(game, after_days(first_morning(deal), plan))
+    invariant every day, chosen in plan {
+      chosen == verger_choice(after(after_days(first_morning(deal), plan[..day]), :turn).summer)
+    }
+
+    spec earlier = plan
     game = after(game, :turn)
     choice = verger_choice(game.summer)
     game = after(game, move_for(choice))
     plan.push(choice)
+    prove plan[..today] == earlier
+    prove every day in 0..today { plan[..day] == earlier[..day] }
   }
 
   plan
@@ -37,6 +67,14 @@ fn verger_plan(deal: Deal) -> Plan {
 
 // The rival's summer isn't even played until the player's last night is over.
 pub fn SavedGame.contest(self) -> Contest? {
+  claim (result is none) == (@replay().summer.stage is not :over(_))
+  claim if result is some(contest) {
+    identical(contest.mine, @replay().summer) and contest.rival == @rival() and match @friend {
+      some(friend) => identical(contest.theirs, summer_from(@deal(), friend.plan))
+      none => identical(contest.theirs, summer_from(@deal(), verger_plan(@deal())))
+    }
+  }
+
   mine = @replay().summer
   if mine.stage is not :over(_) { return none }
   plan = if @friend is some(friend) { friend.plan } else { verger_plan(@deal()) }
@@ -45,6 +83,11 @@ pub fn SavedGame.contest(self) -> Contest? {
 
 // How far this game has been through its deal.
 pub fn SavedGame.past(self) -> Past {
+  spec now = @replay().summer
+  claim (result is :unseen) == (now.diary.is_empty() and now.stage is :face_down)
+  claim (result is :finished(_)) == (now.stage is :over(_))
+  claim if result is :finished(plan) { plan == choices_in(now) }
+
   summer = @replay().summer
   match summer.stage {
     :over(_) => :finished(summer.diary.map(day => day.choice))
@@ -54,6 +97,13 @@ pub fn SavedGame.past(self) -> Past {
 }
 
 pub fn SavedGame.challenge_from(self, name: Str) -> Challenge? {
+  claim (result is none) == (@replay().summer.stage is not :over(_))
+  claim if result is some(challenge) {
+    challenge.deal == @deal()
+      and challenge.friend.name == name
+      and challenge.friend.plan == choices_in(@replay().summer)
+  }
+
   :finished(plan) = @past() else return none
   Challenge { deal: @deal(), friend: Friend { name, plan } }
 }

@@ -12,6 +12,7 @@ import ./summer { Night, Summer, are_the_losses, night_names_its_losses }
 import ./verger { verger_choice }
 import ./weather { Card, Choice, Day }
 
+part fair_play
 part foresight
 part links
 part rivalry
@@ -69,6 +70,13 @@ spec fn after_all(start: Game, moves: [Move]) -> Game {
   after(after_all(start, moves[..moves.size - 1]), last)
 }
 
+// Whether each of those moves returns.
+spec fn gets_through(start: Game, moves: [Move]) -> Bool {
+  last = moves.last() else return true
+  earlier = moves[..moves.size - 1]
+  gets_through(start, earlier) and after(after_all(start, earlier), last) returns _
+}
+
 fn dealt(saved: SavedGame) -> Game {
   claim identical(result, Game(Almanac(saved.almanac_seed), saved.shuffle_seed))
   claim identical(result.summer, Summer { almanac: Almanac(saved.almanac_seed) })
@@ -78,6 +86,7 @@ fn dealt(saved: SavedGame) -> Game {
 
 pub fn SavedGame.replay(self) -> Game {
   claim identical(result, after_all(dealt(self), @moves))
+  claim dealt(self) returns _ and gets_through(dealt(self), @moves)
 
   var game = dealt(self)
   for move in @moves { game = after(game, move) }
