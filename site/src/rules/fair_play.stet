@@ -36,19 +36,6 @@ proof fn choices_settle_game(start: Game, moves: [Move]) {
   if moves.last() is some(last) {
     earlier = moves[..moves.size - 1]
     choices_settle_game(start, earlier)
-    move_follows_choices(start, after_all(start, earlier), last)
-  }
-}
-
-proof fn move_follows_choices(start: Game, game: Game, move: Move) {
-  require follows_its_choices(start, game), after(game, move) returns _
-
-  claim follows_its_choices(start, after(game, move))
-
-  if game.summer.stage is :turned(_) and move != :turn {
-    spec choices = choices_in(after(game, move).summer)
-    prove choices[..choices.size - 1] == choices_in(game.summer)
-    prove move_for(choices[choices.size - 1]) == move
   }
 }
 

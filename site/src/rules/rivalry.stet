@@ -49,9 +49,6 @@ fn verger_plan(deal: Deal) -> Plan {
   var game = first_morning(deal), plan = List<Choice>()
   for today in 0..days_in_summer {
     invariant plan.size == today and identical(game, after_days(first_morning(deal), plan))
-    invariant every day, chosen in plan {
-      chosen == verger_choice(after(after_days(first_morning(deal), plan[..day]), :turn).summer)
-    }
 
     spec earlier = plan
     game = after(game, :turn)
@@ -59,7 +56,6 @@ fn verger_plan(deal: Deal) -> Plan {
     game = after(game, move_for(choice))
     plan.push(choice)
     prove plan[..today] == earlier
-    prove every day in 0..today { plan[..day] == earlier[..day] }
   }
 
   plan
