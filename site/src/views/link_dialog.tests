@@ -40,6 +40,7 @@ test "a challenge goes to a second browser, is played there, and comes back as a
   set_time_limit(180s)
   ann = open_saved(finished_game(326, 10113, anns_plan), browser: "ann")
   link = make_link(ann, " Ann ")
+  expect link == anns_link
   ann.click("Another summer")
   play_days(ann, "AAAAA")
 
