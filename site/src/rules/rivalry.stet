@@ -13,8 +13,9 @@ fn first_morning(deal: Deal) -> Game {
   dealt(SavedGame { almanac_seed: deal.almanac_seed, shuffle_seed: deal.shuffle_seed })
 }
 
-fn move_for(choice: Choice) -> Move {
-  if choice is :accept { :accept } else { :umbrella }
+table as_move(choice: Choice) -> Move {
+  :accept   => :accept
+  :umbrella => :umbrella
 }
 
 // What comes of turning a card and making a choice, once for each of these.
@@ -34,7 +35,7 @@ fn summer_from(deal: Deal, plan: Plan) -> Summer {
     invariant identical(game, after_days(first_morning(deal), plan[..day]))
     invariant game.summer.stage is :face_down and choices_in(game.summer) == plan[..day]
 
-    game = after(after(game, :turn), move_for(choice))
+    game = after(after(game, :turn), as_move(choice))
   }
 
   after(game, :turn).summer
@@ -53,7 +54,7 @@ fn verger_plan(deal: Deal) -> Plan {
     spec earlier = plan
     game = after(game, :turn)
     choice = verger_choice(game.summer)
-    game = after(game, move_for(choice))
+    game = after(game, as_move(choice))
     plan.push(choice)
     prove plan[..today] == earlier
   }
