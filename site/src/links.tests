@@ -69,6 +69,19 @@ test "an offer that was left open can't start a deal that another tab has played
   expect not waiting.is_visible("Give up")
 }
 
+test "a challenge can be taken on and played while storage is full" {
+  tab = open_game()
+  tab.set_storage_full(true)
+  tab.visit(anns_link)
+  tab.click("Take it on")
+  play_days(tab, "AA")
+  tab.visit(anns_link)
+  expect tab.is_visible("Tuesday 2 July") and tab.is_visible("Playing against Ann")
+  for step in ["New summer", "Give up"] { tab.click(step) }
+  tab.visit(anns_link)
+  expect tab.is_visible(already_seen)
+}
+
 type Mishap = save_cleared | save_damaged | note_damaged | storage_full
 
 test "a deal that has been seen stays seen, whatever happens to the save" {
