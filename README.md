@@ -2,7 +2,7 @@
 
 A weather card game. You own an umbrella that covers the whole village, and have 28 days of picnics, weddings and thirsty gardens to get through. You can refuse any rain, but it goes back into the deck larger than before.
 
-Click the deck to turn a card (or press T), and then accept it (A) or put the umbrella up (U). Each button says what it will do today, and on the last day that night too. The forecast shows what it does to the next five days. The summer ends with a tally, and a name for its worst storm. Your game and a record book of past summers are kept in the browser.
+Click the deck to turn a card (or press T), and then accept it (A) or put the umbrella up (U). Each button says what it will do today, and on the last day that night too. The forecast shows what it does to the next five days. The summer ends with a tally, a name for its worst storm, and the result against a rival who had the same deal. That's the Verger, unless a friend has sent you a link to their summer. Your game and a record book of past summers are kept in the browser.
 
 It's written in Stet, whose pages are experimental. It has only been tried in Chromium, and needs Node 22.15 or later to build.
 
@@ -32,15 +32,16 @@ It's written in Stet, whose pages are experimental. It has only been tried in Ch
 - **The Verger** is the rival unless a friend is, in old saves too. On each card he takes the choice that's worth more: the hearts from that day's event, less 3 for each crop that wilts that day (on 28 July, that night too). On a tie he accepts. He chooses only from what he could know.
 - **Until the last night is over,** the page shows only the rival's name, and nothing on it depends on their cards, choices or hearts. The ending then gives the result, and the record book's "Against" has their name and hearts. Earlier lines leave that blank.
 - **"Compare summers"** has each day's cards, choices, hearts so far and the crops lost that day, and then the last night and the storms. It marks the first day on which the choices differed.
-- **A name** is trimmed and cut to 20 characters, where a letter with its accents, or an emoji, counts as one. It's shown as plain text. A blank one is "A friend", or "a friend" inside a sentence and in the record book.
+- **A name** is trimmed and cut to 20 characters, where a letter with its accents, or an emoji, counts as one. So that accents can't be heaped on without end, it's cut at 1,000 bytes too. It's shown as plain text. A blank one is "A friend", or "a friend" inside a sentence and in the record book.
 - **A challenge link** carries the deal, the choices and the name after its `#`, so no server sees them. It must work in every later version. The page takes whatever follows a `#` for a challenge, and removes it from the address bar as soon as it has read it. If it's cut short or garbled, the page says so.
 - **What a link does** depends on its deal's past in this browser. If it's being played now, the game carries on with its present rival, even before the first card. If it was finished here, that summer is compared with the link's. If it was given up after a card was turned, the page says that its cards have been seen. Otherwise it's offered. No link lets a browser start again on a deal of which it has turned a card.
 - **"Take it on"** is a way of starting over, and follows the same rules. The deal's past is looked at again when it's pressed, since another tab may have played it meanwhile. Every other way of starting a summer gives a fresh shuffle against the Verger.
 
 ## Accepted limits
 
-- **A player can cheat, but only themselves.** The shuffle's seed is in the browser's storage, where they can read it.
-- **A browser that's killed may lose its last minute of moves,** and a reload loses any that couldn't be saved. Those cards then come again in the same order. The saves stay where they are, in the browser's local storage.
+- **A player can cheat, but only themselves.** The shuffle's seed and a friend's choices are in the browser's storage, where they can read them. A link hides them only from a glance, and anyone who knows its layout can write one.
+- **A browser that's killed may lose its last minute of moves,** and a reload loses any that couldn't be saved. Those cards then come again in the same order, and a deal of which nothing was saved can be taken on again. The saves stay where they are, in the browser's local storage.
+- **A deal's past is kept only in that storage,** at about 150 characters for a finished summer, and is never trimmed. If the storage is cleared, the browser is as good as new, and offers any link. Summers that were left before there were rivals weren't noted, but no link was made to them either.
 
 ## What's proved
 
@@ -55,18 +56,25 @@ These hold for every game, in any call that returns. Most of the claims are in s
 - **A move that's made in turn is kept, and played as it was chosen.** It's added to the saved game, which reads back from JSON unchanged, and replays as the same game with just that move made. A move that's out of turn, or was made while looking at an older save, changes nothing, and nor does starting over while looking at one. The way from a key or a button to `SavedGame.add` or `SavedGame.start_over`, and the browser's storage, are only tested.
 - **A forecast's figures are true to its odds.** It covers the next five days, or those that are left and the last night. A percentage is 0 just when the odds rule that rain out, 100 just when they allow nothing else, and otherwise the nearest from 1 to 99. Its range is the least and the most that they allow if it rains at all. The odds themselves are only tested.
 - **The tally counts what happened.** An event is settled by its own day's card and choice, and is then counted once, as happy or spoiled. The failed crops are just those that wilted. The summer's storm is the first of its heaviest falls of rain. Adding up the hearts is only tested.
-- **Adding to the record book keeps all that it had,** and gives the new line the summer's own hearts, failed crops and size of storm. Only a tab whose move was added to its game does so. That last claim is in app.stet, and rests on Stet's experimental model of a page. That a summer is added just once, at its end, and reaches the browser's storage, is only tested.
+- **Adding to the record book keeps all that it had,** and gives the new line the summer's own hearts, failed crops and size of storm, and its rival's name and hearts. Only a tab whose move was added to its game does so. That last claim is in app.stet, and rests on Stet's experimental model of a page. That a summer is added just once, at its end, and reaches the browser's storage, is only tested.
+- **A rival's summer is exactly a player's.** For any finished save, a rival who makes its choices on its deal has the very same summer. The ending's rival makes the friend's choices, or else the Verger's, and a link is made of the player's own deal and choices. The proof, in rivalry.stet and fair_play.stet, stops at the two summers. The result's wording and the comparison's figures are only tested, though the day that's picked to be marked is the first with different choices.
+- **The Verger chooses only from what he could know.** Each choice is worked out from his own `Summer` once that day's card is turned, which is all that a player's page is drawn from. That he weighs the choices as the rules say is only tested.
+- **The rival is hidden until the last night is over.** The player's `Summer` is the same whoever the rival is and whatever they chose, and until it's over the save gives out no rival's summer and no link. An offer holds only the friend's name. That play.stet gives the views nothing more is only tested.
+- **A link does what its deal's past calls for.** It carries on, offers, compares or refuses in just the cases that the rules give. Taking it on starts that deal against that friend if the deal is unseen, isn't the present one, and the tab is up to date, and otherwise changes nothing. A game counts as seen from its first card, and nothing that's added to a deal's past makes it unseen again. Noting that past in the browser's storage, and looking it up, are only tested.
+- **A link's code reads back as its challenge,** with the same deal and choices, and the name tidied. Tidying a name, and refusing a damaged code, are only tested. That rests on a CRC-32, which about one in four billion random changes would pass.
 
-The compiler also checks the limits in package.stet, by which no view can read the browser's storage, replay a save or deal a deck.
+The compiler also checks the limits in package.stet, by which no view can read the browser's storage, replay a save, get a rival's summer from one, or deal a deck.
 
 ## What's only tested
 
 Besides what's named above:
 
-- **The page as a whole hides the deck.** test/hidden_deck.py plays ten pairs of games in Chromium, and compares the whole document after every move, until a card tells the pair apart. They part in every week, some only by where a refused shower went. It doesn't open the dialogs.
+- **The page as a whole hides the deck.** test/hidden_deck.py plays ten pairs of games in Chromium, and compares the whole document after every move, until a card tells the pair apart. They part in every week, some only by where a refused shower went. It doesn't open the dialogs. One more pair differs only in the rival's choices, and has to be drawn alike until the last night.
+- **The Verger keeps to his rule.** On drawn deals, he's compared with a player who tries both buttons and reads the tally.
+- **No link starts a seen deal again.** Two tabs open links, play, give up and reload in drawn orders. So too when an offer is left open, the save is cleared or damaged, or storage is full for a while.
 - **The forecast's odds are right.** They're compared with a count of every possible order of a small deck and of the real deck's last week, and with cases worked out by hand. In generated games, none of the five days rules out what then comes.
 - **The last day's buttons say what then happens.** In 16 drawn summers, each button is read and pressed, and its rain and lost crops are compared with the ledger and the gauges, by day and by night. Its lines are all in the description that a screen reader is given, and the longest list fits a phone 390 wide.
-- **Old saves open as the same summers.** site/src/old_saves has four whole saves, as the text that was stored, and the summers that they give when they're played to the end. **These must never be updated to suit a change.**
+- **Old saves open as the same summers, and old links as the same challenges.** site/src/old_saves has four whole saves, as the text that was stored, and the summers that they give when they're played to the end. It has three links' codes too. **These must never be updated to suit a change.**
 - **Tabs and storage.** No button in a tab that has fallen behind changes the newer game, no shuffle is dealt twice however a summer ends, and the saved record book catches up after storage has been full.
 - The calendar, the hearts, the storm's name, and the figures and drawings on the page.
 
@@ -76,13 +84,13 @@ Indexes and sums that the compiler couldn't prove safe are checked at run time, 
 
 | In site/src | What it has |
 |-|-|
-| rules/ | The game, with no vars or views. Start at game.stet. The forecast's reasoning is in odds.stet |
-| play.stet, record_book.stet | What the page keeps and saves |
+| rules/ | The game, with no vars or views. Start at game.stet. The forecast's reasoning is in odds.stet, a rival's summer in rivalry.stet, and a link's layout in challenge.stet |
+| play.stet, record_book.stet, past_deals.stet | What the page keeps and saves |
 | words.stet, news.stet, legend.stet | What the page says |
 | scene/ | The picture of the village, in SVG |
 | views/ | The card table and the panels round it |
-| old_saves/ | Saves that every version has to open as the same summers |
+| old_saves/ | Saves and links that every version has to open in the same way |
 
-A game is saved as its seeds and moves, so the tables in almanac.stet, and how it and deck.stet draw their random numbers, are part of what a save means. So is Stet's `random`, which promises the same numbers from one release to the next.
+A game is saved as its seeds and moves, so the tables in almanac.stet, and how it and deck.stet draw their random numbers, are part of what a save or a link means. So is Stet's `random`, which promises the same numbers from one release to the next.
 
-The page uses Stet's look, icons, dialog, shortcuts and data table. The calendar and the forecast are lists of days and not data tables, since there's nothing in them to sort or select. Toasts, tooltips and tabs were left out so that all that bears on a choice stays on the page.
+The page uses Stet's look, icons, dialog, shortcuts and data table. The calendar and the forecast are lists of days and not data tables, since there's nothing in them to sort or select. Toasts, tooltips and tabs were left out so that all that bears on a choice stays on the page. The comparison is a data table, and not extra/diff_view, which compares texts.
