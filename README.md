@@ -22,6 +22,8 @@ It's written in Stet, whose pages are experimental. It has only been tried in Ch
 - **Gardens** start with 12 units of water. Rain adds its size, sunshine takes 2 and a scorcher takes 3. Any day under the umbrella takes 1, and a dry card that's refused is discarded. A crop wilts for good on reaching either of its printed limits, and earns 3 hearts if it lives to be picked.
 - **Events** earn 1 to 3 hearts. Duck races need rain, and the rest need a dry day.
 - **The forecast** gives the odds for someone with a perfect memory, supposing that no more rain is refused. Playing a calendar again always reshuffles the deck.
+- **The line under the deck** says how many cards are in it, from the first morning until the last night is faced. The face-up card isn't counted, refused rain is once the umbrella is up, and rain that has merged is one card.
+- **That line never gives away the deck's order.** The true count would tell you whether a refused shower had merged, and so what lies near the top. So the line has only what someone with a perfect memory could know, as the forecast does. That's one number whenever the cards you've seen settle it, and otherwise the fewest and the most that there can be, as in "26 to 28 cards left".
 - **Tabs** share one game. If one has missed another's moves, its next move only brings it up to date, since it was chosen for a different card. So does starting over, which throws out only the game that was on screen when you asked.
 - **If the browser can't save,** the page says so and plays on. The game and the record book are saved with the next move that can be. If the save is cleared, a new summer is dealt.
 - **A saved summer always opens as the same summer,** in every later version, with the same calendar, cards and landing places for refused rain. What a save means will never change, so saves have no version.
