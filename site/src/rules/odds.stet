@@ -35,6 +35,13 @@ pub fn Odds.rain_left(self) -> Map<Int, F64> {
   })
 }
 
+// How many cards the deck has, by each guess.
+pub fn Odds.deck_sizes(self) -> List<Int> {
+  @guesses.map((guess, _) => {
+    guess.top.size + guess.rest.size + @packets[guess.packets_opened..].sum(packet => packet.size)
+  })
+}
+
 fn Odds.chances_of(self, measure: fn(Guess) -> Int) -> Map<Int, F64> {
   total = @guesses.values().sum()
   var chances = Map<Int, F64>()
@@ -43,7 +50,7 @@ fn Odds.chances_of(self, measure: fn(Guess) -> Int) -> Map<Int, F64> {
 }
 
 // Takes off the top card. If it was seen, the guesses that had another card there are dropped.
-fn Odds.draw(edit self, seen: Card? = none) {
+pub fn Odds.draw(edit self, seen: Card? = none) {
   @order_top(1)
   for guess, weight in replace(edit @guesses, Map()) {
     var next = guess

@@ -1,6 +1,7 @@
 // A slow model, which lists every whole deck that could have been dealt, with every place that each
 // refused shower could have gone. Those are all equally likely, so it only has to count them.
 import ./almanac { Almanac }
+import ./cards_left { CardsLeft, cards_left }
 import ./deck { Deck }
 import ./forecast { forecast }
 import ./game { Game }
@@ -66,6 +67,7 @@ test "the odds match a count of every possible deck" (seed: Int, choices: ShortP
   dealt = orders(small_packets[0]).flat_map(top => orders(small_packets[1]).map(it => top + it))
   decks = decks_after(dealt, diary)
   var odds = Odds(small_packets, diary)
+  expect Set.of(odds.deck_sizes()) == Set.of(decks.map(cards => cards.size))
   for ahead in 0..5 {
     expect_same(odds.rain_left(), decks.map(cards => cards[min(ahead, cards.size)..].sum(rain_on)))
     expect_same(odds.pass_day(), decks.map(cards => rain_on(cards.get(ahead) else :sun)))
@@ -95,4 +97,33 @@ test "the real forecast matches a count for the last week and night" (seed: Int,
 
     expect_same(outlook.chances, amounts)
   }
+}
+
+fn fewest_and_most(decks: [List<Card>]) -> CardsLeft {
+  sizes = decks.map(cards => cards.size).sorted()
+  CardsLeft { fewest: sizes[0], most: sizes[sizes.size - 1] }
+}
+
+test "the cards left are just the fewest and most of the last week's decks" (seed: Int, plan: u8) {
+  set_time_limit(120s)
+  var game = Game(Almanac(seed), seed)
+  for _ in 0..21 {
+    game.turn()
+    game.choose(:accept)
+  }
+
+  var decks = Set.of(orders(game.summer.almanac.packets()[3])).keys()
+  for day in 0..7 {
+    game.turn()
+    :turned(card) = game.summer.stage else panic("nothing was turned")
+    expect cards_left(game.summer)
+      == fewest_and_most(decks_after(decks, [Day { card, choice: :accept }]))
+
+    game.choose(if (plan >> day) & 1 == 1 { :umbrella } else { :accept })
+    decks = Set.of(decks_after(decks, game.summer.diary[21 + day..])).keys()
+    expect cards_left(game.summer) == fewest_and_most(decks)
+  }
+
+  game.turn()
+  expect cards_left(game.summer) == CardsLeft { fewest: 0, most: 0 }
 }
