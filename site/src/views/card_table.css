@@ -16,9 +16,9 @@ h2 { font-size: 1.6rem; }
   display: grid;
   grid-template-columns: repeat(2, minmax(0, 9.5rem));
   justify-content: center;
-  gap: 1.5rem;
-  margin-bottom: 0.5rem;
+  gap: 0.6rem 1.5rem;
 }
+.cards-left { grid-area: 2 / 1; margin-inline: -1rem; font-size: 0.85rem; line-height: 1; text-align: center; }
 
 .deck {
   position: relative;

@@ -1,5 +1,6 @@
 // Where the game is played: the deck, today's card, and the choice to make about it.
 import ../news { News, diary_entry, latest_news, losses_tonight, rain_tonight }
+import ../rules/cards_left { CardsLeft, cards_left }
 import ../rules/rival { Rival }
 import ../rules/saved_game { Move }
 import ../rules/summer { Summer }
@@ -14,6 +15,7 @@ pub view CardTable(summer: Summer, rival: Rival, on.move: Move) {
     <Today summer={summer}/>
     <div class="cards">
       <Deck summer={summer} on.turn={on.move(:turn)}/>
+      <p class="cards-left">{count_line(cards_left(summer))}</p>
       <div class="face-up" aria-live="polite">
         if summer.card_showing() is some(card) {
           <div class="flip" key={summer.today()}><CardFace card={card}/></div>
@@ -62,6 +64,11 @@ view Deck(summer: Summer, on.turn) {
       if summer.has_days_left() { "Turn a card" } else { "Face the last night" }
     </span>
   </button>
+}
+
+fn count_line(left: CardsLeft) -> Text {
+  if left.fewest < left.most { return "{left.fewest} to {left.most} cards left" }
+  if left.most == 0 { "No cards left" } else { "{left.most.with_noun("card", "cards")} left" }
 }
 
 view Option(summer: Summer, card: Card, choice: Choice, on.pick) {

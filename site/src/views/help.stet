@@ -24,7 +24,9 @@ pub view Help(on.close) {
     </p>
     <h3>"Refused rain comes back"</h3>
     <p>
-      "It grows by one, goes back under 1 to {deepest} cards, and merges with any rain that it lands beside. You don't see where."
+      "It grows by one, goes back under 1 to {deepest} cards, and merges with any rain that it lands beside. You don't see where. "
+      "So the count under the deck gives a range while you can't tell how much has merged. "
+      "Once the deck has run out, the remaining days are sunny."
     </p>
     <p class="example">
       "Refuse" <CardChip card={:rain(2)}/> "and it's" <CardChip card={:rain(3)}/> "which beside"
