@@ -1,6 +1,8 @@
 // A game joins what the player has seen to the deck that they can't see.
 import ./almanac { Almanac, days_in_summer }
+import ./cards_left { cards_left }
 import ./deck { Deck, is_dealt_from, is_slipped_in }
+import ./possible_decks { could_be_deck }
 import ./summer { Summer }
 import ./weather { Choice, Day, is_refusal, rain_on, rainfall }
 
@@ -17,6 +19,8 @@ pub type Game { pub readonly summer: Summer, deck: Deck }
       :turned(card) => rain_on(card)
       :over(last_rain) => last_rain
     }
+  // The deck is one that the player can't rule out.
+  claim could_be_deck(@deck.order(), @summer)
   // Nobody can put it off forever.
   claim if @summer.stage is :over(_) { @deck.rain() == 0 }
   claim match @summer.stage {
@@ -82,3 +86,10 @@ pub fn Game.choose(edit self, choice: Choice) {
 
 // The count that the page shows is the truth about the deck, though it never looks there.
 pub proof fn count_is_right(game: Game) { claim game.summer.rain_in_deck() == game.deck.rain() }
+
+// The line under the deck is never false, though it never looks there either.
+pub proof fn cards_left_is_true(game: Game) {
+  claim if cards_left(game.summer) returns left {
+    left.fewest <= game.deck.order().size <= left.most
+  }
+}

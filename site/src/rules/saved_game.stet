@@ -3,6 +3,7 @@
 // landing places that a pair of seeds gives must never change, and old_saves/ holds them to that.
 import json { Json }
 import ./almanac { Almanac, days_in_summer }
+import ./cards_left { cards_left }
 import ./challenge { Challenge }
 import ./forecast { forecast }
 import ./game { Game }

@@ -15,6 +15,10 @@ pub proof fn deck_is_hidden(one: SavedGame, other: SavedGame) {
     identical(outlooks, forecast(other.replay().summer))
   }
 
+  claim if cards_left(one.replay().summer) returns left {
+    left == cards_left(other.replay().summer)
+  }
+
   stay_alike(dealt(one), dealt(other), one.moves)
 }
 
