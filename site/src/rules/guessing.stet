@@ -1,12 +1,6 @@
 // The proof that each step of the odds keeps a guess that fits the real deck.
 part of odds
 
-proof fn every_deal_fits(packets: [List<Card>]) {
-  claim every cards: List<Card> {
-    if is_dealt_from(cards, packets) { fits(cards, Guess {}, packets) }
-  }
-}
-
 proof fn dealt_size(cards: [Card], packets: [List<Card>]) {
   require is_dealt_from(cards, packets)
   claim cards.size == packets.sum(packet => packet.size)
@@ -27,10 +21,6 @@ proof fn top_packet(cards: [Card], packets: [List<Card>]) {
   if packets.size > 1 {
     cut = cards.size - packets[packets.size - 1].size
     top_packet(cards[..cut], packets[..packets.size - 1])
-    prove cards[..cut][..size] == cards[..size]
-    prove cards[..cut][size..] == cards[size..][..cut - size]
-    prove cards[cut..] == cards[size..][cut - size..]
-    prove packets[..packets.size - 1][1..] == packets[1..][..packets.size - 2]
   }
 }
 

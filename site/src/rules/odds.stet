@@ -40,7 +40,6 @@ pub fn Odds.new(take packets: List<List<Card>>, diary: [Day]) -> Odds {
 
   var odds = Odds { packets, guesses: Map() }
   odds.guesses[Guess {}] = 1.0
-  proof every_deal_fits(odds.packets)
   for days, day in diary {
     invariant every cards: List<Card> {
       if could_be_left(cards, old packets, diary[..days]) { odds.allows(cards) }

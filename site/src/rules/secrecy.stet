@@ -44,6 +44,8 @@ proof fn stay_alike(a: Game, b: Game, moves: [Move]) {
   if moves.last() is some(last) {
     earlier = moves[..moves.size - 1]
     stay_alike(a, b, earlier)
+
+    // Each move shows the player nothing of the deck but the card that it turns.
     move_tells_nothing(after_all(a, earlier), after_all(b, earlier), last)
   }
 }
