@@ -1,6 +1,6 @@
 // The line under the deck.
 import test_tabs { BrowserTab, css, open_tab }
-import ../helpers { accepted, anns_plan, link_from, open_game, planned, play_days, vergers_plan }
+import ../helpers { accepted, anns_plan, link_from, open_game, planned, vergers_plan }
 
 with test_tabs
 
@@ -95,15 +95,17 @@ test "the sunny days from an empty deck leave it empty" {
   expect line(tab) == "No cards left" and tab.is_visible("Face the last night")
 }
 
-test "the count is a range for as long as it would give away whether a shower has merged" {
-  tab = open_thinning_deck(0)
-  play_days(tab, "U")
-  expect line(tab) == "26 to 28 cards left"
+// Each of these refuses a 2 on the first day, and then really has 28, 27 or 26 cards.
+test "the line doesn't give away whether a refused shower has merged" {
+  tab = open_game(choices: planned("U"), almanac_seed: 5000, shuffle_seed: each(0, 1, 15))
+  expect face_up(tab) == "Shower, +2 water" and line(tab) == "26 to 28 cards left"
+}
 
-  late = open_thinning_deck(24)
-  expect line(late) == "2 to 4 cards left"
-  late.click("Turn a card")
-  expect line(late) == "1 to 2 cards left"
+test "a range narrows as cards are turned" {
+  tab = open_thinning_deck(24)
+  expect line(tab) == "2 to 4 cards left"
+  tab.click("Turn a card")
+  expect line(tab) == "1 to 2 cards left"
 }
 
 const old_save: Str = embed "../old_saves/under_way.json"
