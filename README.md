@@ -11,6 +11,10 @@ It's written in Stet, whose pages are experimental. It has only been tried in Ch
     stet test           # runs the tests. With --scripts, it runs test/ too, which needs Python 3.10
     stet release        # writes the site to site/dist
 
+## An open question
+
+**Should the line under the deck always be one number?** After rain is refused, the true count would give away part of the deck's order, which the page must never do. So it's a range until the cards settle it. Always giving one number would mean dropping that rule, and either changing the forecasts or having them know less than the player does.
+
 ## The rules
 
 [SPEC.md](SPEC.md) gives the idea. These are the details that were decided here.
@@ -52,7 +56,8 @@ These hold for every game, in any call that returns. Most of the claims are in s
 - **Rain never vanishes.** What was dealt, plus one unit for each refusal, always equals what has fallen, is face up or is in the deck. By the end, none is in the deck. The ledger's count of the deck is right, though it never looks there. What's in each packet is only tested.
 - **The deck is dealt and drawn as the rules say.** It's the packets in order, each with just its own cards. Each day turns the top card, or a sun if there's none, and leaves the rest in order. That every shuffle is equally likely is only tested.
 - **Any card that's turned can be refused, and refused rain goes back where it should.** It grows by exactly one, goes under one, two or three cards, or all of them if there are fewer, and merges with just the rain directly above and below it. Every other card keeps its order, and no other choice changes the deck. That the three depths are equally likely is only tested.
-- **The forecast never reveals the order of the deck.** Two games with the same calendar and moves have the same forecast for as long as they turn the same cards, however they were shuffled and wherever their refused rain went. So does the rest of their `Summer`, which is what the page is drawn from, buttons included. The proof, in secrecy.stet, stops at the `Summer`. That play.stet gives the views nothing else about the deck is only tested.
+- **The forecast never reveals the order of the deck.** Two games with the same calendar and moves have the same forecast, and the same count of cards left, for as long as they turn the same cards, however they were shuffled and wherever their refused rain went. So does the rest of their `Summer`, which is what the page is drawn from, buttons included. The proof, in secrecy.stet, stops at the `Summer`. That play.stet gives the views nothing else about the deck is only tested.
+- **The count of cards left is never false.** The real deck has no fewer cards than its fewest and no more than its most, so a single number is exact. The proof, in game.stet, stops at those two figures. That a range is no wider than it has to be, and putting it into words, are only tested.
 - **A crop wilts if its water reaches one of its limits, and for no other reason.** From its planting to its last day, it gets each day's weather once and in order, as the card and the choice made it, and the last night's if it's still in the ground. It stays as it was when it first wilted, and one that's kept alive through its last day is picked. The planting dates, which crops count as today's, and printing the same limits on their labels are only tested.
 - **The last day's buttons are drawn from just what follows.** A button's preview is the very `Summer` that pressing it gives. On 28 July, and on no other day, it goes on to the night: its rain is what then falls, and its drowned crops are just those that wilt that night. The proof, in foresight.stet, stops at that preview. Putting it into words, and listing each crop once in the beds' order, are only tested.
 - **A move that's made in turn is kept, and played as it was chosen.** It's added to the saved game, which reads back from JSON unchanged, and replays as the same game with just that move made. A move that's out of turn, or was made while looking at an older save, changes nothing, and nor does starting over while looking at one. The way from a key or a button to `SavedGame.add` or `SavedGame.start_over`, and the browser's storage, are only tested.
@@ -75,6 +80,7 @@ Besides what's named above:
 - **The Verger keeps to his rule.** On drawn deals, he's compared with a player who tries both buttons and reads the tally.
 - **No link starts a seen deal again.** Two tabs open links, play, give up and reload in drawn orders. So too when an offer is left open, the save is cleared or damaged, or storage is full for a while.
 - **The forecast's odds are right.** They're compared with a count of every possible order of a small deck and of the real deck's last week, and with cases worked out by hand. In generated games, none of the five days rules out what then comes.
+- **The count of cards left says all that the player could know.** It's compared with the sizes of every possible deck, for a small deck and for the real deck's last week. On the page it's read back through whole summers, after a reload, in a second tab, from an old save and on a phone 390 wide.
 - **The last day's buttons say what then happens.** In 16 drawn summers, each button is read and pressed, and its rain and lost crops are compared with the ledger and the gauges, by day and by night. Its lines are all in the description that a screen reader is given, and the longest list fits a phone 390 wide.
 - **Old saves open as the same summers, and old links as the same challenges.** site/src/old_saves has four whole saves, as the text that was stored, and the summers that they give when they're played to the end. It has three links' codes too. **These must never be updated to suit a change.**
 - **Tabs and storage.** No button in a tab that has fallen behind changes the newer game, no shuffle is dealt twice however a summer ends, and the saved record book catches up after storage has been full.
@@ -86,7 +92,7 @@ Indexes and sums that the compiler couldn't prove safe are checked at run time, 
 
 | In site/src | What it has |
 |-|-|
-| rules/ | The game, with no vars or views. Start at game.stet. The forecast's reasoning is in odds.stet, a rival's summer in rivalry.stet, and a link's layout in challenge.stet |
+| rules/ | The game, with no vars or views. Start at game.stet. The reasoning behind the forecast and the count of cards left is in odds.stet, a rival's summer in rivalry.stet, and a link's layout in challenge.stet |
 | play.stet, record_book.stet, past_deals.stet | What the page keeps and saves |
 | words.stet, news.stet, legend.stet | What the page says |
 | scene/ | The picture of the village, in SVG |
