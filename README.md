@@ -51,24 +51,40 @@ It's written in Stet, whose pages are experimental. It has only been tried in Ch
 
 ## What's proved
 
-These hold for every game, in any call that returns. Most of the claims are in site/src/rules, and each line ends with where its proof stops.
+These hold for every game. The claims are in site/src/rules, apart from the record book's, which are in record_book.stet and app.stet.
 
-- **Rain never vanishes.** What was dealt, plus one unit for each refusal, always equals what has fallen, is face up or is in the deck. By the end, none is in the deck. The ledger's count of the deck is right, though it never looks there. What's in each packet is only tested.
+**The proofs cover the game's rules, and stop short of the page.** So for every rule below, these parts are only tested:
+
+- the words, figures and pictures that are drawn from it, and that they give away nothing more about the deck or the rival
+- that each key, button and link reaches the right rule, with the game that was on screen
+- writing to the browser's storage, and reading from it
+
+Nor is it proved that the page never hangs or stops with an error. Indexes and sums that the compiler couldn't prove safe are checked as it runs.
+
+### The deck
+
+- **Rain never vanishes.** What was dealt, plus one unit for each refusal, always equals what has fallen, is face up or is in the deck. By the end, none is in the deck. The ledger's figure for the rain in the deck is right. What's in each packet is only tested.
 - **The deck is dealt and drawn as the rules say.** It's the packets in order, each with just its own cards. Each day turns the top card, or a sun if there's none, and leaves the rest in order. That every shuffle is equally likely is only tested.
 - **Any card that's turned can be refused, and refused rain goes back where it should.** It grows by exactly one, goes under one, two or three cards, or all of them if there are fewer, and merges with just the rain directly above and below it. Every other card keeps its order, and no other choice changes the deck. That the three depths are equally likely is only tested.
-- **The forecast never reveals the order of the deck.** Two games with the same calendar and moves have the same forecast, and the same count of cards left, for as long as they turn the same cards, however they were shuffled and wherever their refused rain went. So does the rest of their `Summer`, which is what the page is drawn from, buttons included. The proof, in secrecy.stet, stops at the `Summer`. That play.stet gives the views nothing else about the deck is only tested.
-- **The count of cards left is never false.** The real deck has no fewer cards than its fewest and no more than its most, so a single number is exact. The proof, in game.stet, stops at those two figures. That a range is no wider than it has to be, and putting it into words, are only tested.
-- **A crop wilts if its water reaches one of its limits, and for no other reason.** From its planting to its last day, it gets each day's weather once and in order, as the card and the choice made it, and the last night's if it's still in the ground. It stays as it was when it first wilted, and one that's kept alive through its last day is picked. The planting dates, which crops count as today's, and printing the same limits on their labels are only tested.
-- **The last day's buttons are drawn from just what follows.** A button's preview is the very `Summer` that pressing it gives. On 28 July, and on no other day, it goes on to the night: its rain is what then falls, and its drowned crops are just those that wilt that night. The proof, in foresight.stet, stops at that preview. Putting it into words, and listing each crop once in the beds' order, are only tested.
-- **A move that's made in turn is kept, and played as it was chosen.** It's added to the saved game, which reads back from JSON unchanged, and replays as the same game with just that move made. A move that's out of turn, or was made while looking at an older save, changes nothing, and nor does starting over while looking at one. The way from a key or a button to `SavedGame.add` or `SavedGame.start_over`, and the browser's storage, are only tested.
-- **A forecast's figures are true to its odds.** It covers the next five days, or those that are left and the last night. A percentage is 0 just when the odds rule that rain out, 100 just when they allow nothing else, and otherwise the nearest from 1 to 99. Its range is the least and the most that they allow if it rains at all. The odds themselves are only tested.
-- **The tally counts what happened.** An event is settled by its own day's card and choice, and is then counted once, as happy or spoiled. The failed crops are just those that wilted. The summer's storm is the first of its heaviest falls of rain. Adding up the hearts is only tested.
-- **Adding to the record book keeps all that it had,** and gives the new line the summer's own hearts, failed crops and size of storm, and its rival's name and hearts. Only a tab whose move was added to its game does so. That last claim is in app.stet, and rests on Stet's experimental model of a page. That a summer is added just once, at its end, and reaches the browser's storage, is only tested.
-- **A rival's summer is exactly a player's.** For any finished save, a rival who makes its choices on its deal has the very same summer. The ending's rival makes the friend's choices, or else the Verger's, and a link is made of the player's own deal and choices. The proof, in rivalry.stet and fair_play.stet, stops at the two summers. The result's wording and the comparison's figures are only tested, though the day that's picked to be marked is the first with different choices.
-- **The Verger chooses only from what he could know.** Each choice is worked out from his own `Summer` once that day's card is turned, which is all that a player's page is drawn from. That he weighs the choices as the rules say is only tested.
-- **The rival is hidden until the last night is over.** The player's `Summer` is the same whoever the rival is and whatever they chose, and until it's over the save gives out no rival's summer and no link. An offer holds only the friend's name. That play.stet gives the views nothing more is only tested.
-- **A link does what its deal's past calls for.** It carries on, offers, compares or refuses in just the cases that the rules give. Taking it on starts that deal against that friend if the deal is unseen, isn't the present one, and the tab is up to date, and otherwise changes nothing. A game counts as seen from its first card, and nothing that's added to a deal's past makes it unseen again. Noting that past in the browser's storage, and looking it up, are only tested.
-- **A link's code reads back as its challenge,** with the same deal and choices, and the name tidied. Tidying a name, and refusing a damaged code, are only tested. That rests on a CRC-32, which about one in four billion random changes would pass.
+- **The forecast never reveals the order of the deck.** Take two games with the same calendar and choices, however they were shuffled and wherever their refused rain went. For as long as they turn the same cards, they have the same forecast, count of cards left, gardens and tally.
+- **The count of cards left is never false.** A single number is exact, and a range includes the true count. That a range is no wider than it has to be is only tested.
+- **The forecast rounds its odds honestly, but the odds themselves are only tested.** It covers the next five days, or those that are left and the last night. It says 0% only if the odds rule that rain out, 100% only if they allow nothing else, and otherwise the nearest from 1 to 99. Its amounts are the least and the most that they allow, if it rains at all.
+
+### The summer
+
+- **A crop wilts if its water reaches one of its limits, and for no other reason.** While it's in the ground it gets each day's weather once and in order, and the last night's too. A wilted crop never recovers, and one that's kept alive through its last day is picked. The planting dates, and which crops are shown in the beds on each day, are only tested.
+- **The last day's buttons foretell just what follows.** On 28 July, and on no other day, each choice's preview goes on to the night. It has the rain that then falls, and just the crops that drown in it. Listing each crop once, in the beds' order, is only tested.
+- **The tally counts what happened.** An event is settled by its own day's card and choice, and counted once, as happy or spoiled. The failed crops are just those that wilted. The summer's storm is its heaviest fall of rain, or the first of them in a tie. Adding up the hearts is only tested, here and wherever else they're shown.
+- **A move that's made in turn is kept as it was chosen.** The saved game then opens as the same game, with just that move added. A move that's out of turn changes nothing. Nor does moving or starting over in a tab that has fallen behind.
+- **Adding to the record book keeps all that it had.** The new line has that summer's hearts, failed crops and size of storm, and the rival's hearts. Only a tab whose move was kept adds one, though that proof rests on Stet's experimental model of a page. That a summer is added just once, at its end, and under the right rival's name, is only tested.
+
+### Rivals and links
+
+- **A rival's summer is exactly what a player gets by making the same choices on that deal.** The rival makes the friend's choices, or else the Verger's, and the comparison marks the first day on which yours differed. That your refused showers go as deep as theirs when you choose differently is only tested.
+- **The Verger chooses only from what he could know,** which is his own summer so far and the card that's face up. That he weighs the choices as the rules say is only tested.
+- **The rival is hidden until the last night is over.** Your summer is the same whoever the rival is and whatever they chose. Until it's over, the game gives out neither their summer nor a link. An offer holds only the friend's name.
+- **A link does what the rules say, given what the browser has noted of its deal.** It carries on, offers, compares or refuses. "Take it on" starts that deal against that friend if the deal is unseen, isn't the present one, and the tab is up to date. Otherwise it changes nothing. A deal counts as seen from its first card, and no later note makes it unseen. That every deal does get noted is only tested.
+- **A link carries your own deal, choices and name,** and reads back as the same, with the name trimmed and cut. The trimming and cutting are only tested, and so is refusing a damaged link. About one in four billion random changes would get past its checksum.
 
 The compiler also checks the limits in package.stet, by which no view can read the browser's storage, replay a save, get a rival's summer from one, or deal a deck.
 
@@ -85,8 +101,6 @@ Besides what's named above:
 - **Old saves open as the same summers, and old links as the same challenges.** site/src/old_saves has four whole saves, as the text that was stored, and the summers that they give when they're played to the end. It has three links' codes too. **These must never be updated to suit a change.**
 - **Tabs and storage.** No button in a tab that has fallen behind changes the newer game, no shuffle is dealt twice however a summer ends, and the saved record book catches up after storage has been full.
 - The calendar, the hearts, the storm's name, and the figures and drawings on the page.
-
-Indexes and sums that the compiler couldn't prove safe are checked at run time, so it isn't proved that the page never panics.
 
 ## The code
 
