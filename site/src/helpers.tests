@@ -89,3 +89,16 @@ pub fn play_days(tab: BrowserTab, plan: Str) {
 pub fn all_stored(tab: BrowserTab) -> List<(Text, Text?)> {
   tab.stored_keys(:local).map(key => (key, tab.stored(:local, key)))
 }
+
+// This Ann accepted every card of the same deal, for 30 hearts.
+pub const easy_link = "/#5800a74ef59c43ebd738df862dd47b05487017be654ddd3444afb94c"
+
+// What taking on that link and accepting every card saves, by the end of this many days.
+pub fn easy_game(days: Int) -> SavedGame {
+  SavedGame {
+    almanac_seed: 326,
+    shuffle_seed: 10113,
+    moves: accepted(days).flat_map(choice => [Move.turn, choice]),
+    friend: friend_who_chose("Ann", "A".repeat(28)),
+  }
+}
