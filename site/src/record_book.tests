@@ -1,7 +1,9 @@
 // A summer's way into the record book, when storage has room for only some of what's written.
 import json
-import test_tabs { BrowserTab, open_blank_tab }
-import ./helpers { all_stored, easy_game }
+import test_tabs { BrowserTab, css, open_blank_tab, open_tab }
+import ./helpers { all_stored, easy_game, easy_link, friend_who_chose }
+import ./rules/past { Past }
+import ./rules/saved_game { Move, SavedGame }
 
 with test_tabs
 
@@ -42,4 +44,68 @@ test "a summer reaches the book though there was room for its last move and no m
   expect stored_lines(tab) == one_line
   for step in ["Another summer", "Turn a card"] { tab.click(step) }
   expect stored_lines(tab) == one_line
+}
+
+// The room runs out at each of the writes in turn, and the player may go on before it's freed.
+test "whatever room there was, a summer can be gone back to, or else is recorded just once" {
+  set_time_limit(300s)
+  first = open_with_room(each(0, 100, 250, 400, 700, 850, 1000, 1150))
+  first.click("Face the last night")
+  if each(false, true) {
+    for step in ["Another summer", "Turn a card"] { first.click(step) }
+  }
+
+  first.reload()
+  free_storage(first)
+  second = open_tab("/")
+  if second.is_visible("Face the last night") {
+    expect stored_lines(second).is_empty()
+    second.click("Face the last night")
+  }
+
+  expect stored_lines(second) == one_line
+  first.click("New summer")
+  if first.is_visible("Give up") { first.click("Give up") }
+  first.visit("/?loaded=afresh{easy_link[1..]}")
+  expect first.texts(css("dialog h2")) == ["You and Ann tied on 30"]
+  expect stored_lines(first) == one_line
+}
+
+// Ann's summer, as far as its line was written before there were rivals.
+const old_line =
+  `{"number":1,"hearts":30,"failed_crops":1,"storm":"The Downpour of 26 July","storm_units":4`
+
+fn open_with_old_book(game: SavedGame, line_end: Str, past: Past?) -> BrowserTab {
+  tab = open_blank_tab()
+  tab.store(:local, "game", json.encode(game))
+  tab.store(:local, "records", `{"summers":[` + old_line + line_end + "]}")
+  tab.store(:local, "deal/326/10113", past.map(it => json.encode(it)))
+  tab.visit("/")
+  tab
+}
+
+const all_accepted = Past.finished(friend_who_chose("", "A".repeat(28)).plan)
+
+test "a summer that an earlier version finished and recorded isn't added again" {
+  set_time_limit(120s)
+  finished = SavedGame { ..easy_game(28), moves: easy_game(28).moves + [Move.turn] }
+  (line_end, past) = each((`,"against":"Ann, 30"}`, some(all_accepted)), ("}", none))
+  tab = open_with_old_book(finished, line_end, past)
+  book = tab.stored(:local, "records")
+  tab.reload()
+  for step in ["Another summer", "Turn a card"] { tab.click(step) }
+  expect tab.stored(:local, "records") == book
+}
+
+test "nor is one that it recorded without saving the last moves" {
+  tab = open_with_old_book(easy_game(28), `,"against":"Ann, 30"}`, all_accepted)
+  tab.click("Face the last night")
+  tab.reload()
+  expect tab.is_visible("You and Ann tied on 30") and stored_lines(tab) == one_line
+}
+
+test "a summer is added though another has the same figures" {
+  tab = open_with_old_book(easy_game(28), `,"against":"Ann, 30"}`, Past.seen)
+  tab.click("Face the last night")
+  expect stored_lines(tab) == one_line + [(2, 30, "Ann, 30")]
 }
