@@ -29,7 +29,8 @@ It's written in Stet, whose pages are experimental. It has only been tried in Ch
 - **The line under the deck** says how many cards are in it, from the first morning until the last night is faced. The face-up card isn't counted, refused rain is once the umbrella is up, and rain that has merged is one card.
 - **That line never gives away the deck's order.** The true count would tell you whether a refused shower had merged, and so what lies near the top. So the line has only what someone with a perfect memory could know, as the forecast does. That's one number whenever the cards you've seen settle it, and otherwise the fewest and the most that there can be, as in "26 to 28 cards left".
 - **Tabs** share one game. If one has missed another's moves, its next move only brings it up to date, since it was chosen for a different card. So does starting over, which throws out only the game that was on screen when you asked.
-- **If the browser can't save,** the page says so and plays on. The game and the record book are saved with the next move that can be. If the save is cleared, a new summer is dealt.
+- **If the browser can't save,** the page says so and plays on. The game is saved with the next move that can be. If the save is cleared, a new summer is dealt.
+- **A summer that's saved as finished is in the record book exactly once.** It's saved in one piece with its last move, and the book shows it from then on. If the book itself has no room, it's written there with a later move, or when the page is next opened. Two summers are the same if they have the same deal and choices. One that an earlier version saved as finished isn't added, so a line that it lost stays lost.
 - **A saved summer always opens as the same summer,** in every later version, with the same calendar, cards and landing places for refused rain. What a save means will never change, so saves have no version.
 
 ### Rivals
@@ -51,7 +52,7 @@ It's written in Stet, whose pages are experimental. It has only been tried in Ch
 
 ## What's proved
 
-These hold for every game. The claims are in site/src/rules, apart from the record book's, which are in record_book.stet and app.stet.
+These hold for every game. The claims are in site/src/rules, apart from the record book's, which are in record_book.stet.
 
 **The proofs cover the game's rules, and stop short of the page.** So for every rule below, these parts are only tested:
 
@@ -76,7 +77,8 @@ Nor is it proved that the page never hangs or stops with an error. Indexes and s
 - **The last day's buttons foretell just what follows.** On 28 July, and on no other day, each choice's preview goes on to the night. It has the rain that then falls, and just the crops that drown in it. Listing each crop once, in the beds' order, is only tested.
 - **The tally counts what happened.** An event is settled by its own day's card and choice, and counted once, as happy or spoiled. The failed crops are just those that wilted. The summer's storm is its heaviest fall of rain, or the first of them in a tie. Adding up the hearts is only tested, here and wherever else they're shown.
 - **A move that's made in turn is kept as it was chosen.** The saved game then opens as the same game, with just that move added. A move that's out of turn changes nothing. Nor does moving or starting over in a tab that has fallen behind.
-- **Adding to the record book keeps all that it had.** The new line has that summer's hearts, failed crops and size of storm, and the rival's hearts. Only a tab whose move was kept adds one, though that proof rests on Stet's experimental model of a page. That a summer is added just once, at its end, and under the right rival's name, is only tested.
+- **The move that finishes a summer is saved along with that summer, to go in the record book,** and no other change sends one there. Later moves and new summers leave it waiting. That it then reaches the book before it's taken off that list is only tested.
+- **Adding to the record book keeps all that it had, and never adds a summer that's there.** The new line has that summer's hearts, failed crops and size of storm, and the rival's hearts. That a summer is known by its own deal and choices, or by its figures in an earlier version's line, is only tested, and so is the rival's name.
 
 ### Rivals and links
 
@@ -99,7 +101,7 @@ Besides what's named above:
 - **The count of cards left says all that the player could know.** It's compared with the sizes of every possible deck, for a small deck and for the real deck's last week. On the page it's read back through whole summers, after a reload, in a second tab, from an old save and on a phone 390 wide.
 - **The last day's buttons say what then happens.** In 16 drawn summers, each button is read and pressed, and its rain and lost crops are compared with the ledger and the gauges, by day and by night. Its lines are all in the description that a screen reader is given, and the longest list fits a phone 390 wide.
 - **Old saves open as the same summers, and old links as the same challenges.** site/src/old_saves has four whole saves, as the text that was stored, and the summers that they give when they're played to the end. It has three links' codes too. **These must never be updated to suit a change.**
-- **Tabs and storage.** No button in a tab that has fallen behind changes the newer game, no shuffle is dealt twice however a summer ends, and the saved record book catches up after storage has been full.
+- **Tabs and storage.** No button in a tab that has fallen behind changes the newer game, no shuffle is dealt twice however a summer ends, and the saved record book catches up after storage has been full. A summer is also finished in Chromium with room for anything from none of its writes to all of them.
 - The calendar, the hearts, the storm's name, and the figures and drawings on the page.
 
 ## The code
@@ -107,7 +109,7 @@ Besides what's named above:
 | In site/src | What it has |
 |-|-|
 | rules/ | The game, with no vars or views. Start at game.stet. The reasoning behind the forecast and the count of cards left is in odds.stet, a rival's summer in rivalry.stet, and a link's layout in challenge.stet |
-| play.stet, record_book.stet, past_deals.stet | What the page keeps and saves |
+| play.stet, record_book.stet, past_deals.stet | What the page keeps and saves. rules/save.stet has what's stored with each move |
 | words.stet, news.stet, legend.stet | What the page says |
 | scene/ | The picture of the village, in SVG |
 | views/ | The card table and the panels round it |

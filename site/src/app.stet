@@ -1,8 +1,6 @@
 import widgets/dialog
 import widgets/shortcuts
 import ./play
-import ./record_book { RecordBook }
-import ./rules/saved_game { SavedGame }
 import ./scene/scene { Scene }
 import ./views/calendar { Calendar }
 import ./views/card_table { CardTable }
@@ -15,9 +13,6 @@ import ./views/masthead { Masthead }
 import ./views/outlooks { Outlooks }
 import ./views/packets { Packets }
 import ./views/rain_chart { RainChart }
-
-// A summer goes in the record book only from the tab whose move was kept.
-claim before RecordBook.add(_, _) { SavedGame.add returned true }
 
 view Page() {
   var keys = shortcuts.Listener()

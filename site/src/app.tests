@@ -1,6 +1,7 @@
 import json
 import test_tabs { BrowserTab, css, open_tab }
 import ./helpers { accepted, anns_plan, finished_game, friend_who_chose, link_from, open_game }
+import ./rules/saved_game { SavedGame }
 
 with test_tabs
 

@@ -18,12 +18,14 @@ fn stored(deal: Deal) -> Past {
 
 pub fn past_of(deal: Deal) -> Past { stored(deal).followed_by(@unsaved.get(deal) else :unseen) }
 
-// This also tries again with any that couldn't be saved before.
-pub fn note(deal: Deal, past: Past) {
+// Returns whether it was stored. This also tries again with any that couldn't be before.
+pub fn note(deal: Deal, past: Past) -> Bool {
   @unsaved[deal] = past_of(deal).followed_by(past)
   for waiting in @unsaved.keys() {
     if save(waiting) { _ = @unsaved.swap_remove(waiting) }
   }
+
+  not @unsaved.has(deal)
 }
 
 fn save(deal: Deal) -> Bool {

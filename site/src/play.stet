@@ -7,25 +7,34 @@ import widgets/dialog
 import ./past_deals
 import ./record_book { RecordBook }
 import ./rules/challenge { Challenge, tidy_name }
+import ./rules/past { Past }
+import ./rules/rival { Deal }
+import ./rules/save { Save }
 import ./rules/saved_game { Answer, Move, SavedGame }
 
 const seed_count = 1_000_000_000
 
 // This is played whenever there's no save that can be read.
 var spare_game = shuffled(new_seed())
-live saved = storage.slot("game", @spare_game)
+live saved = storage.slot("game", Save(@spare_game))
+live present = @saved.value.game()
+live unfiled = @saved.value.unfiled()
+
+// A slot that has failed to save no longer follows other tabs, so the one that's read never writes.
+// There's no notice if the book can't be written, since the save still has the summer.
 live record_book = storage.slot("records", RecordBook {})
+live book_writer = storage.slot("records", RecordBook {}, shows_notice: false)
 live name_slot = storage.slot<Text>("name", "")
 var origin = window.origin
 
-pub live summer = @saved.value.replay().summer
-pub live rival = @saved.value.rival()
-pub live contest = if @summer.stage is :over(_) { @saved.value.contest() } else { none }
-pub live past_summers = @record_book.value.summers
+pub live summer = @present.replay().summer
+pub live rival = @present.rival()
+pub live contest = if @summer.stage is :over(_) { @present.contest() } else { none }
+pub live past_summers = with_summers(@record_book.value, @unfiled).summers
 pub live name = @name_slot.value
 
 // A link has the seeds in it, so there's none until the summer is over.
-pub live link = @saved.value.challenge_from(tidy_name(@name)).map(it => "{@origin}/#{it.code()}")
+pub live link = @present.challenge_from(tidy_name(@name)).map(it => "{@origin}/#{it.code()}")
 
 pub fn rename(name: Str) { @name_slot.set(name) }
 
@@ -36,45 +45,73 @@ fn shuffled(almanac_seed: Int) -> SavedGame { SavedGame { almanac_seed, shuffle_
 
 // Once the spare has been saved its cards can be seen, so it mustn't stand in again.
 task renew_spare_game {
-  run while @saved.found?.shuffle_seed == @spare_game.shuffle_seed
+  run while @saved.found?.game().shuffle_seed == @spare_game.shuffle_seed
 
   @spare_game = shuffled(new_seed())
 }
 
-// If the book couldn't be saved, it's tried again each time that the game has been. Any sooner, and
-// a reload could go back to before the last night, and record that summer twice.
-task save_book_again {
-  run while @record_book.has_failed and not @saved.has_failed
-  restart on @saved.value
-
-  @record_book.change(_ => {})
+fn change(make_change: fn(edit SavedGame)) {
+  @saved.read_again()
+  var save = copy @saved.value, game = copy @present
+  make_change(edit game)
+  save.go_on_to(game)
+  if was_recorded_early(game) { save.mark_filed(game) }
+  @saved.change(it => it = copy save)
+  if not @saved.has_failed { file_summers() }
 }
 
-fn note_deal(game: SavedGame) { past_deals.note(game.deal(), game.past()) }
+// An earlier version could record a summer, and note it as finished, without saving its last moves.
+fn was_recorded_early(game: SavedGame) -> Bool {
+  past = past_deals.past_of(game.deal())
+  if past is not :finished(_) or past != game.past() { return false }
+  game.contest() is some(contest) and @record_book.value.has_early_line(contest)
+}
 
-// This covers a save from before deals were noted, as well as each move.
+fn with_summers(take book: RecordBook, finished: [SavedGame]) -> RecordBook {
+  for game in finished {
+    if game.contest() is some(contest) and game.challenge_from("") is some(challenge) {
+      book.add(challenge.code(), contest)
+    }
+  }
+
+  book
+}
+
+// Each step can be done again, so it's safe to stop wherever the room runs out.
+fn file_summers() {
+  for game in copy @unfiled {
+    @record_book.read_again()
+    @book_writer.set(with_summers(@record_book.value, [game]))
+    if @book_writer.has_failed or not past_deals.note(game.deal(), game.past()) { return }
+    @saved.change(it => it.mark_filed(game))
+  }
+}
+
+task file_on_opening { file_summers() }
+
+// This covers a save from before deals were noted, as well as each move. A summer that's waiting to
+// be filed may not have been saved, so it isn't yet noted as finished.
 task note_present_deal {
-  restart on @saved.value
+  restart on @present
 
-  note_deal(@saved.value)
+  _ = past_deals.note(@present.deal(), if @unfiled.has(@present) { :seen } else { @present.past() })
 }
 
 pub fn make(move: Move) {
-  seen = copy @saved.value
-  is_kept = @saved.change(it => it.add(move, seen))
-  if is_kept and @contest is some(finished) { @record_book.change(it => it.add(finished)) }
+  seen = copy @present
+  change(it => _ = it.add(move, seen))
 }
 
 pub fn start_new_summer() { await deal(new_seed()) }
 
-pub fn retry_calendar() { await deal(@saved.value.almanac_seed) }
+pub fn retry_calendar() { await deal(@present.almanac_seed) }
 
 fn deal(almanac_seed: Int) {
   // Another tab may play on while the question is open, so this is taken before it's asked.
-  seen = copy @saved.value
+  seen = copy @present
   if not await may_start_over() { return }
   next = shuffled(almanac_seed)
-  @saved.change(it => it.start_over(next, seen))
+  change(it => it.start_over(next, seen))
 }
 
 fn may_start_over() -> Bool {
@@ -89,12 +126,15 @@ pub var answer = Answer.carry_on
 
 pub fn close_answer() { @answer = :carry_on }
 
-fn answer_to(challenge: Challenge) -> Answer {
-  past = past_deals.past_of(challenge.deal)
+fn past_of(deal: Deal) -> Past {
+  waiting = @unfiled.last_where(game => game.deal() == deal)?.past() else :unseen
+  past_deals.past_of(deal).followed_by(waiting)
+}
 
+fn answer_to(challenge: Challenge) -> Answer {
   // To a tab that has fallen behind, the deal that's being played would seem to have been given up.
-  if @saved.value.answer(challenge, past) is not :offer(_) { @saved.read_again() }
-  @saved.value.answer(challenge, past)
+  if @present.answer(challenge, past_of(challenge.deal)) is not :offer(_) { @saved.read_again() }
+  @present.answer(challenge, past_of(challenge.deal))
 }
 
 task open_link {
@@ -114,11 +154,11 @@ pub action take_on() {
 
   challenge = copy @opened else return
   close_answer()
-  seen = copy @saved.value
+  seen = copy @present
   if answer_to(challenge) is :offer(_) {
     if not await may_start_over() { return }
-    past = past_deals.past_of(challenge.deal)
-    @saved.change(it => it.take_on(challenge, past, seen))
+    past = past_of(challenge.deal)
+    change(it => it.take_on(challenge, past, seen))
   }
 
   // If it has been played meanwhile, the page says so. A tab that was only behind just catches up.

@@ -5,7 +5,8 @@ import ./legend { storm_name }
 import ./rules/rival { Contest }
 import ./words { rival_name }
 
-// `against` is blank in the lines that were written before there were rivals.
+// `against` is blank in the lines that were written before there were rivals. `id` stands for the
+// deal and the choices, and the earliest lines have none.
 pub data PastSummer {
   number: Int,
   hearts: Int,
@@ -13,6 +14,7 @@ pub data PastSummer {
   storm: Text,
   storm_units: Int,
   against: Text = "",
+  id: Text? = none,
 }
 
 pub PastSummer is Json
@@ -21,25 +23,44 @@ pub PastSummer is fields.Fields
 pub data RecordBook { summers: List<PastSummer> = [] }
 pub RecordBook is Json
 
-pub fn RecordBook.add(edit self, contest: Contest) {
-  // The book gains one line, with this summer's own figures, and keeps all that it had.
-  claim @summers.size == old @summers.size + 1 and @summers[..old @summers.size] == old @summers
-  claim if @summers.last() is some(added) {
-    added.hearts == contest.mine.tally().hearts
+pub fn RecordBook.add(edit self, id: Str, contest: Contest) {
+  // A summer that's in the book is never added again.
+  spec is_new = every line in old @summers { line.id != id }
+  claim if not is_new { identical(self, old self) }
+
+  // Otherwise the book gains one line, with this summer's own figures, and keeps all that it had.
+  claim if is_new {
+    @summers.size == old @summers.size + 1 and @summers[..old @summers.size] == old @summers
+  }
+
+  claim if is_new and @summers.last() is some(added) {
+    added.id == id
+      and added.hearts == contest.mine.tally().hearts
       and added.failed_crops == contest.mine.tally().failed_crops
       and added.storm_units == contest.mine.greatest_storm()?.units
       and added.against == "{rival_name(contest.rival)}, {contest.theirs.tally().hearts}"
   }
 
+  if @summers.any(line => line.id == id) { return }
+  @summers.push(PastSummer { ..line_for(contest, @summers.size + 1), id })
+}
+
+// Whether a line that has no id has this summer's figures.
+pub fn RecordBook.has_early_line(self, contest: Contest) -> Bool {
+  wanted = line_for(contest, 0)
+  @summers.any(line => line == PastSummer { ..wanted, number: line.number, against: line.against })
+}
+
+fn line_for(contest: Contest, number: Int) -> PastSummer {
   summer = contest.mine
   tally = summer.tally()
   storm = summer.greatest_storm() else panic("all the rain has fallen by the end of a summer")
-  @summers.push(PastSummer {
-    number: @summers.size + 1,
+  PastSummer {
+    number,
     hearts: tally.hearts,
     failed_crops: tally.failed_crops,
     storm: storm_name(summer, storm),
     storm_units: storm.units,
     against: "{rival_name(contest.rival)}, {contest.theirs.tally().hearts}",
-  })
+  }
 }

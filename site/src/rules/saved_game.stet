@@ -131,11 +131,6 @@ pub fn SavedGame.start_over(edit self, take next: SavedGame, seen: SavedGame) {
   if self == seen { self = next }
 }
 
-// What's written to the browser's storage reads back as the same game.
-pub proof fn save_reads_back(saved: SavedGame) {
-  claim json.try_decode<SavedGame>(json.encode(saved)) == saved
-}
-
 test "moves that are out of turn aren't saved" {
   var saved = SavedGame { almanac_seed: 1, shuffle_seed: 1 }
   for move in [Move.accept, :turn, :turn, :umbrella, :accept] { _ = saved.add(move, copy saved) }
