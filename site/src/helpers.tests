@@ -9,6 +9,7 @@
 // sunflowers, pumpkins, tomatoes and carrots.
 import json
 import test_tabs { BrowserTab, open_blank_tab }
+import ./record_book { RecordBook }
 import ./rules/challenge { Challenge }
 import ./rules/rival { Deal, Friend }
 import ./rules/saved_game { Move, SavedGame }
@@ -101,4 +102,10 @@ pub fn easy_game(days: Int) -> SavedGame {
     moves: accepted(days).flat_map(choice => [Move.turn, choice]),
     friend: friend_who_chose("Ann", "A".repeat(28)),
   }
+}
+
+// The number, hearts and rival of each line in the stored record book.
+pub fn stored_lines(tab: BrowserTab) -> List<(Int, Int, Text)> {
+  book = json.decode<RecordBook>(tab.stored(:local, "records") else `{}`)
+  book.summers.map(line => (line.number, line.hearts, line.against))
 }

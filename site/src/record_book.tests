@@ -1,7 +1,7 @@
 // A summer's way into the record book, when storage has room for only some of what's written.
 import json
 import test_tabs { BrowserTab, css, open_blank_tab, open_tab }
-import ./helpers { all_stored, easy_game, easy_link, friend_who_chose }
+import ./helpers { all_stored, easy_game, easy_link, friend_who_chose, stored_lines }
 import ./rules/past { Past }
 import ./rules/saved_game { Move, SavedGame }
 
@@ -22,12 +22,6 @@ fn open_with_room(characters: Int) -> BrowserTab {
 }
 
 fn free_storage(tab: BrowserTab) { tab.store(:local, "x", none) }
-
-// Each stored line's number, hearts and rival.
-fn stored_lines(tab: BrowserTab) -> List<(Int, Int, Text)> {
-  book = json.decode<RecordBook>(tab.stored(:local, "records") else `{}`)
-  book.summers.map(line => (line.number, line.hearts, line.against))
-}
 
 const one_line: List<(Int, Int, Text)> = [(1, 30, "Ann, 30")]
 
