@@ -1,6 +1,10 @@
 // A tab that has moves which couldn't be saved, and what becomes of them when there's room again.
+import json
+import random
 import test_tabs { BrowserTab, css, open_tab }
-import ./helpers { easy_link, play_days, stored_lines }
+import ./helpers { easy_game, easy_link, open_saved, play_days, stored_lines }
+import ./rules/past { Past }
+import ./rules/saved_game { Move, SavedGame }
 
 with test_tabs
 
@@ -81,4 +85,115 @@ test "a summer that two tabs finished has one line, and the next two have theirs
   first.reload()
   lines = stored_lines(first)
   expect lines.map(line => line.0) == [1, 2, 3] and lines[0] == (1, 30, "Ann, 30")
+}
+
+test "a summer that only unsaved moves finished leaves no record, but its cards stay seen" {
+  set_time_limit(120s)
+  tab = open_saved(easy_game(27))
+  tab.set_storage_full(true)
+  for key in ["t", "a", "t"] { tab.press(key) }
+  expect rivals_shown(tab) == ["Ann, 30"]
+  tab.set_storage_full(false)
+
+  // The tab is frozen, and doesn't hear that another has given up on this deal.
+  newer = SavedGame { almanac_seed: 7, shuffle_seed: 8, moves: [:turn, :accept] }
+  tab.store(:local, "game", json.encode(newer), is_heard: false)
+  if each(true, false) { tab.press("t") } else { tab.click("Another summer") }
+  expect tab.is_visible("Monday 1 July") and tab.stored(:local, "game") == json.encode(newer)
+  tab.press("t")
+  expect tab.is_visible("Tuesday 2 July") and stored_lines(tab).is_empty()
+  expect tab.stored(:local, "game")
+    == json.encode(SavedGame { ..newer, moves: [:turn, :accept, :turn] })
+  tab.visit(easy_link)
+  expect tab.is_visible("You've already seen this summer's cards")
+}
+
+test "unsaved moves are saved with the next one if the save was cleared or damaged meanwhile" {
+  tab = open_with_unsaved(2, 1)
+  tab.store(:local, "game", each(none, some("soggy")), is_heard: each(true, false))
+  play_days(tab, "A")
+  expect tab.stored(:local, "game") == json.encode(easy_game(4))
+}
+
+test "a first visit's deck isn't dealt again after its unsaved moves were dropped" {
+  tab = open_tab("/")
+  calendar = tab.texts(css(".calendar .name"))
+  tab.set_storage_full(true)
+  tab.press("t")
+  tab.set_storage_full(false)
+  tab.store(:local, "game", json.encode(easy_game(2)))
+  expect shows_by_next_move(tab, "Tuesday 2 July")
+  tab.store(:local, "game", none)
+  expect tab.is_visible("Turn a card to begin the summer.")
+  expect tab.texts(css(".calendar .name")) != calendar
+}
+
+// A model of what a browser or a tab has: the present summer's moves, and how many were finished.
+data Progress { moves: List<Move>, finished: Int = 0 }
+
+const moves_in_summer = 2 * 28 + 1
+
+fn shows(tab: BrowserTab, progress: Progress) -> Bool {
+  moves = progress.moves
+  tab.count(css(".calendar .past")) == moves.size / 2
+    and tab.count(css(".sheltered")) == moves.count(move => move == :umbrella)
+    and tab.count(css(".choices, .ending")) == moves.size % 2
+}
+
+// Takes a step in the tab, and returns what the model has after it.
+fn step(tab: BrowserTab, take progress: Progress, starts_over: Bool, refuses: Bool) -> Progress {
+  if starts_over or progress.moves.size == moves_in_summer {
+    tab.click("New summer")
+    if tab.is_visible("Give up") { tab.click("Give up") }
+    return Progress { ..progress, moves: [] }
+  }
+
+  (key, move) = if progress.moves.size % 2 == 0 {
+    ("t", Move.turn)
+  } else if refuses {
+    ("u", Move.umbrella)
+  } else {
+    ("a", Move.accept)
+  }
+
+  tab.press(key)
+  progress.moves.push(move)
+  if progress.moves.size == moves_in_summer { progress.finished += 1 }
+  progress
+}
+
+// Two tabs take turns from the last day of a summer, while storage fills and empties.
+test "whatever the tabs and reloads, the saved game wins, and a move is saved if there's room" {
+  set_time_limit(300s)
+  var rng = random.new(each(0..24)), saved = Progress { moves: easy_game(27).moves }
+  var unsaved: List<Progress?> = [none, none]
+  tabs = [open_saved(easy_game(27)), open_tab("/")]
+  for _ in 0..6 {
+    (at, is_full) = (rng.below(2), rng.chance(0.5))
+    tab = tabs[at]
+    if rng.chance(0.1) {
+      tab.reload()
+      unsaved[at] = none
+    }
+
+    for either in tabs { either.set_storage_full(is_full) }
+    if unsaved[at] is none and not shows(tab, saved) { tab.press("t") }
+    for _ in 0..=rng.below(4) {
+      was = unsaved[at] else saved
+      expect shows(tab, was)
+      now = step(tab, was, rng.chance(0.05), rng.chance(0.5))
+      if is_full {
+        unsaved[at] = now
+      } else {
+        saved = now
+        unsaved = [none, none]
+      }
+
+      expect shows(tab, now)
+      expect json.decode<SavedGame>(tab.stored(:local, "game") else "").moves == saved.moves
+      expect stored_lines(tab).size == saved.finished
+      past = json.decode<Past>(tab.stored(:local, "deal/326/10113") else "")
+      expect (past is :finished(_)) == (saved.finished > 0)
+    }
+  }
 }
