@@ -11,10 +11,6 @@ It's written in Stet, whose pages are experimental. It has only been tried in Ch
     stet test           # runs the tests. With --scripts, it runs test/ too, which needs Python 3.10
     stet release        # writes the site to site/dist
 
-## An open question
-
-**Should the line under the deck always be one number?** After rain is refused, the true count would give away part of the deck's order, which the page must never do. So it's a range until the cards settle it. Always giving one number would mean dropping that rule, and either changing the forecasts or having them know less than the player does.
-
 ## The rules
 
 [SPEC.md](SPEC.md) gives the idea. These are the details that were decided here.
@@ -29,7 +25,8 @@ It's written in Stet, whose pages are experimental. It has only been tried in Ch
 - **The line under the deck** says how many cards are in it, from the first morning until the last night is faced. The face-up card isn't counted, refused rain is once the umbrella is up, and rain that has merged is one card.
 - **That line never gives away the deck's order.** The true count would tell you whether a refused shower had merged, and so what lies near the top. So the line has only what someone with a perfect memory could know, as the forecast does. That's one number whenever the cards you've seen settle it, and otherwise the fewest and the most that there can be, as in "26 to 28 cards left".
 - **Tabs** share one game. If one has missed another's moves, its next move only brings it up to date, since it was chosen for a different card. So does starting over, which throws out only the game that was on screen when you asked.
-- **If the browser can't save,** the page says so and plays on. The game is saved with the next move that can be. If the save is cleared, a new summer is dealt.
+- **If the browser can't save,** the page says so and plays on. The game is saved with the next move that can be. If the save is cleared, a new summer is dealt, except in a tab that has unsaved moves, which goes on with them.
+- **The saved game wins.** Once another tab has saved a move or a new summer, a tab drops its unsaved moves, and any record of a summer that only they finished. It's up to date at once, or if it was frozen, with its next move, which does nothing else. The deals whose cards they turned still count as seen, though.
 - **A summer that's saved as finished is in the record book exactly once.** It's saved in one piece with its last move, and the book shows it from then on. If the book itself has no room, it's written there with a later move, or when the page is next opened. Two summers are the same if they have the same deal and choices. One that an earlier version saved as finished isn't added, so a line that it lost stays lost.
 - **A saved summer always opens as the same summer,** in every later version, with the same calendar, cards and landing places for refused rain. What a save means will never change, so saves have no version.
 
@@ -48,6 +45,8 @@ It's written in Stet, whose pages are experimental. It has only been tried in Ch
 
 - **A player can cheat, but only themselves.** The shuffle's seed and a friend's choices are in the browser's storage, where they can read them. A link hides them only from a glance, and anyone who knows its layout can write one.
 - **A browser that's killed may lose its last minute of moves,** and a reload loses any that couldn't be saved. Those cards then come again in the same order, and a deal of which nothing was saved can be taken on again. The saves stay where they are, in the browser's local storage.
+- **Unsaved moves are lost if another tab saves first,** just as they are by a reload, however many there were. So is the record book's line for a summer that only they finished.
+- **A damaged record book may be replaced without warning.** It then shows as empty, and the next summer is number 1.
 - **A deal's past is kept only in that storage,** at about 150 characters for a finished summer, and is never trimmed. If the storage is cleared, the browser is as good as new, and offers any link. Summers that were left before there were rivals weren't noted, but no link was made to them either.
 
 ## What's proved
@@ -101,7 +100,7 @@ Besides what's named above:
 - **The count of cards left says all that the player could know.** It's compared with the sizes of every possible deck, for a small deck and for the real deck's last week. On the page it's read back through whole summers, after a reload, in a second tab, from an old save and on a phone 390 wide.
 - **The last day's buttons say what then happens.** In 16 drawn summers, each button is read and pressed, and its rain and lost crops are compared with the ledger and the gauges, by day and by night. Its lines are all in the description that a screen reader is given, and the longest list fits a phone 390 wide.
 - **Old saves open as the same summers, and old links as the same challenges.** site/src/old_saves has four whole saves, as the text that was stored, and the summers that they give when they're played to the end. It has three links' codes too. **These must never be updated to suit a change.**
-- **Tabs and storage.** No button in a tab that has fallen behind changes the newer game, no shuffle is dealt twice however a summer ends, and the saved record book catches up after storage has been full. A summer is also finished in Chromium with room for anything from none of its writes to all of them.
+- **Tabs and storage.** No button in a tab that has fallen behind changes the newer game, no shuffle is dealt twice however a summer ends, and the saved record book catches up after storage has been full. Two tabs play in drawn orders while storage fills and empties, and are compared with a model after every step. A summer is also finished in Chromium with room for anything from none of its writes to all of them.
 - The calendar, the hearts, the storm's name, and the figures and drawings on the page.
 
 ## The code

@@ -16,16 +16,23 @@ const seed_count = 1_000_000_000
 
 // This is played whenever there's no save that can be read.
 var spare_game = shuffled(new_seed())
-live saved = storage.slot("game", Save(@spare_game))
-live present = @saved.value.game()
-live unfiled = @saved.value.unfiled()
 
-// A slot that has failed to save no longer follows other tabs, so the one that's read never writes.
+// A slot that has failed to save no longer follows other tabs, so those that are read never write.
 // There's no notice if the book can't be written, since the save still has the summer.
+live saved = storage.slot("game", Save(@spare_game))
+live save_writer = storage.slot("game", Save(@spare_game))
 live record_book = storage.slot("records", RecordBook {})
 live book_writer = storage.slot("records", RecordBook {}, shows_notice: false)
 live name_slot = storage.slot<Text>("name", "")
 var origin = window.origin
+
+// What there was no room to save, and the stored game that it was played on from.
+data Unsaved { save: Save, follows: SavedGame? }
+var unsaved: Unsaved? = none
+
+live latest = @unsaved?.save else @saved.value
+live present = @latest.game()
+live unfiled = @latest.unfiled()
 
 pub live summer = @present.replay().summer
 pub live rival = @present.rival()
@@ -43,21 +50,43 @@ fn new_seed() -> Int { Random.below(seed_count) }
 // The shuffle is always new, or a second try would know the order of the deck.
 fn shuffled(almanac_seed: Int) -> SavedGame { SavedGame { almanac_seed, shuffle_seed: new_seed() } }
 
-// Once the spare has been saved its cards can be seen, so it mustn't stand in again.
+// Once the spare has been played its cards can be seen, so it mustn't stand in again.
 task renew_spare_game {
-  run while @saved.found?.game().shuffle_seed == @spare_game.shuffle_seed
+  run while (@unsaved is not none or @saved.found is not none)
+    and @present.shuffle_seed == @spare_game.shuffle_seed
 
   @spare_game = shuffled(new_seed())
 }
 
-fn change(make_change: fn(edit SavedGame)) {
+// The saved game wins, so unsaved moves are dropped once another tab has saved a different one.
+fn catch_up() {
   @saved.read_again()
-  var save = copy @saved.value, game = copy @present
+  if @saved.found is some(found) and found.game() != @unsaved?.follows { @unsaved = none }
+}
+
+task follow_other_tabs {
+  restart on @saved.found
+
+  catch_up()
+}
+
+fn store(save: Save) {
+  @unsaved = none
+  if save == @saved.value { return }
+  @save_writer.set(save)
+  @saved.read_again()
+  if @save_writer.has_failed { @unsaved = Unsaved { save, follows: @saved.found?.game() } }
+}
+
+// This also saves whatever there was no room for before.
+fn change(make_change: fn(edit SavedGame)) {
+  catch_up()
+  var save = copy @latest, game = copy @present
   make_change(edit game)
   save.go_on_to(game)
   if was_recorded_early(game) { save.mark_filed(game) }
-  @saved.change(it => it = copy save)
-  if not @saved.has_failed { file_summers() }
+  store(save)
+  if @unsaved is none { file_summers() }
 }
 
 // An earlier version could record a summer, and note it as finished, without saving its last moves.
@@ -83,11 +112,15 @@ fn file_summers() {
     @record_book.read_again()
     @book_writer.set(with_summers(@record_book.value, [game]))
     if @book_writer.has_failed or not past_deals.note(game.deal(), game.past()) { return }
-    @saved.change(it => it.mark_filed(game))
+    var save = copy @latest
+    save.mark_filed(game)
+    store(save)
   }
 }
 
-task file_on_opening { file_summers() }
+task file_on_opening {
+  change(_ => {})
+}
 
 // This covers a save from before deals were noted, as well as each move. A summer that's waiting to
 // be filed may not have been saved, so it isn't yet noted as finished.
@@ -133,7 +166,7 @@ fn past_of(deal: Deal) -> Past {
 
 fn answer_to(challenge: Challenge) -> Answer {
   // To a tab that has fallen behind, the deal that's being played would seem to have been given up.
-  if @present.answer(challenge, past_of(challenge.deal)) is not :offer(_) { @saved.read_again() }
+  if @present.answer(challenge, past_of(challenge.deal)) is not :offer(_) { catch_up() }
   @present.answer(challenge, past_of(challenge.deal))
 }
 
