@@ -42,3 +42,38 @@ test "tapping the deck's words again chooses nothing" {
   tab.tap("Umbrella up")
   expect tab.is_visible("Refused")
 }
+
+// The last day's choices are the tallest.
+test "wherever the deck is tapped, both choices come into view, and neither near the finger" {
+  set_time_limit(300s)
+  (width, height) = each((375, 553), (360, 560), (320, 454), (667, 331), (1280, 450))
+  game = json.encode(easy_game(each(0, 27)))
+  tab = open_phone("/", width, height)
+  for down_window in [0.05, 0.45, 0.65, 0.8, 0.98] {
+    for down_deck in [0.03, 0.97] {
+      tab.store(:local, "game", game)
+      size = tab.bounding_box(css(".deck")).height
+      scroll_to(tab, ".deck", down_window * F64(height) - down_deck * size)
+      deck = tab.bounding_box(css(".deck"))
+      (x, y) = (deck.x + deck.width / 2.0, deck.y + down_deck * deck.height)
+      tap_at(tab, x, y)
+      wait(600ms)
+      fingertip = BoundingBox { x: x - 20.0, y: y - 20.0, width: 40.0, height: 40.0 }
+      expect tab.bounding_boxes(css(".choice")).all(choice => not choice.overlaps(fingertip))
+      for label in tab.bounding_boxes(css(".choice strong")) {
+        expect label.y >= 0.0 and label.y + label.height <= F64(height)
+      }
+
+      expect tab.is_focused(css(".choices"))
+    }
+  }
+}
+
+test "a card that's turned by a key has its choices scrolled wholly into view, even after a tap" {
+  tab = open_phone("/", 320, 454)
+  for step in ["Turn a card", "Umbrella up"] { tab.tap(step) }
+  scroll_to(tab, ".deck", 300.0)
+  tab.press(each("t", "enter"))
+  choices = tab.bounding_box(css(".choices"))
+  expect tab.is_focused(css(".choices")) and choices.y >= 0.0 and choices.y + choices.height < 455.0
+}
