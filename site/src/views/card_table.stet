@@ -1,4 +1,5 @@
 // Where the game is played: the deck, today's card, and the choice to make about it.
+import browser
 import ../news { News, diary_entry, latest_news, losses_tonight, rain_tonight }
 import ../rules/cards_left { CardsLeft, cards_left }
 import ../rules/rival { Rival }
@@ -8,13 +9,29 @@ import ../rules/weather { Card, Choice, Day }
 import ../words { long_date, occasion_name, signed, wish }
 import ./card { CardBack, CardFace }
 import ./marks { Hearts, OccasionIcon }
+import ./reach { focus_after_tap }
 import ./result { RivalName }
 
 pub view CardTable(summer: Summer, rival: Rival, on.move: Move) {
+  // How far down the window the deck was tapped or clicked, if that's how today's card was turned.
+  var finger: F64? = none
+
+  task forget_finger {
+    restart on summer
+
+    if summer.stage is not :turned(_) { @finger = none }
+  }
+
+  fn turn(press: PointerEvent) {
+    // A key that presses the button makes no clicks.
+    @finger = if press.click_count > 0 { press.client_y } else { none }
+    on.move(:turn)
+  }
+
   <section class="card-table" aria-label="Today's card">
     <Today summer={summer}/>
     <div class="cards">
-      <Deck summer={summer} on.turn={on.move(:turn)}/>
+      <Deck summer={summer} on.turn={turn(value)}/>
       <p class="cards-left">{count_line(cards_left(summer))}</p>
       <div class="face-up" aria-live="polite">
         if summer.card_showing() is some(card) {
@@ -28,7 +45,14 @@ pub view CardTable(summer: Summer, rival: Rival, on.move: Move) {
     </div>
     if summer.stage is :turned(card) {
       // The group takes the focus, and not a button, so that pressing Enter twice chooses nothing.
-      <div class="choices" role="group" aria-label="Your choice" tabindex="-1" autofocus>
+      <div
+        class="choices"
+        role="group"
+        aria-label="Your choice"
+        tabindex="-1"
+        autofocus={@finger is none}
+        on.mount={if @finger is some(y) { focus_after_tap(element, y) }}
+      >
         <Option summer={summer} card={card} choice={:accept} on.pick={on.move(:accept)}/>
         <Option summer={summer} card={card} choice={:umbrella} on.pick={on.move(:umbrella)}/>
       </div>
@@ -55,10 +79,10 @@ view Today(summer: Summer) {
   </header>
 }
 
-view Deck(summer: Summer, on.turn) {
+view Deck(summer: Summer, on.turn: PointerEvent) {
   can_turn = summer.stage is :face_down
 
-  <button class="plain deck" disabled={not can_turn} autofocus={can_turn} on.click={on.turn()}>
+  <button class="plain deck" disabled={not can_turn} autofocus={can_turn} on.click={on.turn(event)}>
     <CardBack/>
     <span>
       if summer.has_days_left() { "Turn a card" } else { "Face the last night" }
