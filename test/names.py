@@ -1,0 +1,96 @@
+#!/usr/bin/env python3
+"""Checks that a friend's name doesn't change the order in which anything round it is drawn.
+
+It measures where each character is, which a page test can't ask. The text itself would be right
+however it was drawn.
+"""
+import json
+import sys
+
+from chromium import open_site
+
+HEBREW = "שרה"
+RIGHT_TO_LEFT = [HEBREW]
+
+# These links were sent by friends who had 31 hearts on deal 326 and 10113.
+LINK_START = "5800a74ef59c43ebd738df862dd47b0548769d890c"
+SENT = {
+    "\u2069\u202eAnn": LINK_START + "ee32f3e328e1b7f32a1558948f",
+    "\u202eAnn": LINK_START + "ee33f440c621459eb610",
+    HEBREW: LINK_START + "db1a8da97fdb059367b1",
+}
+
+CLICK = """async label => {
+  const find = () => [...document.querySelectorAll("button")]
+    .find(button => (button.ariaLabel ?? button.textContent) === label);
+  while (!find()) await new Promise(done => setTimeout(done));
+  find().click();
+}"""
+
+# Gives each character of the element's text, with its left edge if it takes up any room.
+MEASURE = """async selector => {
+  while (!document.querySelector(selector)) await new Promise(done => setTimeout(done));
+  document.getAnimations().forEach(animation => animation.cancel());
+  const element = document.querySelector(selector);
+  element.style.whiteSpace = "nowrap";
+  const texts = document.createTreeWalker(element, NodeFilter.SHOW_TEXT), drawn = [];
+  for (let text; (text = texts.nextNode()); ) {
+    for (let at = 0; at < text.length; at++) {
+      const range = new Range();
+      range.setStart(text, at);
+      range.setEnd(text, at + 1);
+      const box = range.getBoundingClientRect();
+      drawn.push([text.data[at], box.width > 0 ? box.left : null]);
+    }
+  }
+  return drawn;
+}"""
+
+
+def check_order(browser, name, selector, before, after):
+    drawn = browser.run(MEASURE, selector)
+    text = "".join(character for character, _ in drawn)
+    if not (text.startswith(before) and text.endswith(after)):
+        sys.exit(f"With the name {name!a}, {selector} says {text!a}.")
+
+    def edges(part):
+        return [left for character, left in part if left is not None and character != " "]
+
+    end = len(drawn) - len(after)
+    own = edges(drawn[len(before) : end])
+    line = edges(drawn[: len(before)]) + sorted(own) + edges(drawn[end:])
+    if not own or line != sorted(line) or (name in RIGHT_TO_LEFT and own != sorted(own)[::-1]):
+        seen = "".join(it for it, left in sorted(drawn, key=lambda it: it[1] or 0) if left)
+        sys.exit(f"With the name {name!a}, {selector} is drawn as {seen!a}.")
+
+
+def check_name(browser, url, name, code):
+    browser.run("() => localStorage.clear()", None)
+    browser.visit(f"{url}?afresh#{code}")
+    check_order(browser, name, "dialog h2", "", " challenges you to their summer")
+    browser.run(CLICK, "Take it on")
+    check_order(browser, name, ".against", "Playing against ", "")
+
+    # This skips to the last night, and puts a line that an earlier version wrote in the book.
+    game = json.loads(browser.run("() => localStorage.game", None))
+    game["moves"] = ["turn", "accept"] * 28
+    line = {"number": 1, "hearts": 9, "failed_crops": 1, "storm": "Rain", "storm_units": 4}
+    book = {"summers": [{**line, "against": f"{name}, 31"}]}
+    stored = {"game": json.dumps(game), "records": json.dumps(book)}
+    browser.run("stored => { Object.assign(localStorage, stored) }", stored)
+    browser.visit(url)
+
+    browser.run(CLICK, "Face the last night")
+    check_order(browser, name, ".result", "", " beat you, 31 to 30")
+    browser.run(CLICK, "Compare summers")
+    check_order(browser, name, ".comparison h2", "", " beat you, 31 to 30")
+    browser.run(CLICK, "Back to the village")
+    browser.run(CLICK, "Record book")
+    for row in [1, 2]:
+        cell = f"[aria-label='Record book'] tbody tr:nth-child({row} of :has(.wrap)) .wrap"
+        check_order(browser, name, cell, "", ", 31")
+
+
+with open_site() as (browser, url):
+    for name, code in SENT.items():
+        check_name(browser, url, name, code)
