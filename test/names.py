@@ -6,11 +6,12 @@ however it was drawn.
 """
 import json
 import sys
+import zlib
 
 from chromium import open_site
 
 HEBREW = "שרה"
-RIGHT_TO_LEFT = [HEBREW]
+RIGHT_TO_LEFT = [HEBREW, "سارة"]
 
 # These links were sent by friends who had 31 hearts on deal 326 and 10113.
 LINK_START = "5800a74ef59c43ebd738df862dd47b0548769d890c"
@@ -19,6 +20,16 @@ SENT = {
     "\u202eAnn": LINK_START + "ee33f440c621459eb610",
     HEBREW: LINK_START + "db1a8da97fdb059367b1",
 }
+
+# Unicode's rules for direction go by a character's class. These are all the characters that open or
+# close a run or end a paragraph, and one of each other class.
+STRUCTURAL = "\u202a\u202b\u202c\u202d\u202e\u2066\u2067\u2068\u2069\n\r\x1c\x1d\x1e\x85\u2029"
+OTHERS = "\u200e\u200f\u061c7+%\u0667,\u0301\u200d\t\u2028("
+
+# Each one gets the chance to end the name's own run early, and to leave another one open.
+HOSTILE = [f"A{it}\u202e{HEBREW}" for it in STRUCTURAL + OTHERS]
+HOSTILE += [f"A\u2069{it}{HEBREW}" for it in STRUCTURAL[:8]]
+HOSTILE += [f"A\u2029{HEBREW}", f"{HEBREW}, 12", "\u2069\u202e"]
 
 CLICK = """async label => {
   const find = () => [...document.querySelectorAll("button")]
@@ -45,6 +56,13 @@ MEASURE = """async selector => {
   }
   return drawn;
 }"""
+
+
+def code_for(name):
+    """The same challenge under another name, by the layout in rules/challenge.stet."""
+    start = bytes.fromhex(LINK_START)
+    veiled = bytes(byte ^ (at * 167 + 89) % 256 for at, byte in enumerate(name.encode(), len(start)))
+    return (start + veiled + zlib.crc32(start + veiled).to_bytes(4, "big")).hex()
 
 
 def check_order(browser, name, selector, before, after):
@@ -94,3 +112,5 @@ def check_name(browser, url, name, code):
 with open_site() as (browser, url):
     for name, code in SENT.items():
         check_name(browser, url, name, code)
+    for name in RIGHT_TO_LEFT + HOSTILE:
+        check_name(browser, url, name, code_for(name))
