@@ -37,7 +37,7 @@ It's written in Stet, whose pages are experimental. It has only been tried in Ch
 - **The Verger** is the rival unless a friend is, in old saves too. On each card he takes the choice that's worth more: the hearts from that day's event, less 3 for each crop that wilts that day (on 28 July, that night too). On a tie he accepts. He chooses only from what he could know.
 - **Until the last night is over,** the page shows only the rival's name, and nothing on it depends on their cards, choices or hearts. The ending then gives the result, and the record book's "Against" has their name and hearts. Earlier lines leave that blank.
 - **"Compare summers"** has each day's cards, choices, hearts so far and the crops lost that day, and then the last night and the storms. It marks the first day on which the choices differed.
-- **A name** is trimmed and cut to 20 characters, where a letter with its accents, or an emoji, counts as one. So that accents can't be heaped on without end, it's cut at 1,000 bytes too. It's shown as plain text. A blank one is "A friend", or "a friend" inside a sentence and in the record book.
+- **A name** is trimmed and cut to 20 characters, where a letter with its accents, or an emoji, counts as one. So that accents can't be heaped on without end, it's cut at 1,000 bytes too. It's shown as plain text, and never changes the order of anything round it, so the marks that would force a direction are left out, and a paragraph break is a space. A Hebrew or Arabic name reads from right to left. A blank one is "A friend", or "a friend" inside a sentence and in the record book.
 - **A challenge link** carries the deal, the choices and the name after its `#`, so no server sees them. It must work in every later version. The page takes whatever follows a `#` for a challenge, and removes it from the address bar as soon as it has read it. If it's cut short or garbled, the page says so.
 - **What a link does** depends on its deal's past in this browser. If it's being played now, the game carries on with its present rival, even before the first card. If it was finished here, that summer is compared with the link's. If it was given up after a card was turned, the page says that its cards have been seen. Otherwise it's offered. No link lets a browser start again on a deal of which it has turned a card.
 - **"Take it on"** is a way of starting over, and follows the same rules. The deal's past is looked at again when it's pressed, since another tab may have played it meanwhile. Every other way of starting a summer gives a fresh shuffle against the Verger.
@@ -103,6 +103,7 @@ Besides what's named above:
 - **Old saves open as the same summers, and old links as the same challenges.** site/src/old_saves has four whole saves, as the text that was stored, and the summers that they give when they're played to the end. It has three links' codes too. **These must never be updated to suit a change.**
 - **Tabs and storage.** No button in a tab that has fallen behind changes the newer game, no shuffle is dealt twice however a summer ends, and the saved record book catches up after storage has been full. Two tabs play in drawn orders while storage fills and empties, and are compared with a model after every step. A summer is also finished in Chromium with room for anything from none of its writes to all of them.
 - **A second tap on the deck chooses nothing.** The deck is tapped at several heights in five short windows, and both choices have to come into view, clear of the finger. The distance to scroll is proved to keep them clear (views/reach.stet), but measuring the page and scrolling it are only tested.
+- **A name reorders nothing round it.** test/names.py measures where each character is drawn in the offer, the card table, the ending, the comparison and the record book, for names with each kind of character that affects direction.
 - The calendar, the hearts, the storm's name, and the figures and drawings on the page.
 
 ## The code

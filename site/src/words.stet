@@ -1,4 +1,5 @@
 // What the page calls things.
+import unicode
 import ./rules/almanac { Occasion, days_in_week, last_night }
 import ./rules/rival { Rival }
 import ./rules/weather { Card }
@@ -49,12 +50,29 @@ pub fn wish(occasion: Occasion) -> Str {
   if occasion.needs_rain { "needs rain" } else { "needs a dry day" }
 }
 
-pub fn rival_name(rival: Rival, is_first_word: Bool = false) -> Str {
-  match rival {
-    :verger => if is_first_word { "The Verger" } else { "the Verger" }
-    :friend("") => if is_first_word { "A friend" } else { "a friend" }
-    :friend(name) => name
+pub fn rival_name(rival: Rival, is_first_word: Bool = false) -> Text {
+  :friend(typed) = rival else return if is_first_word { "The Verger" } else { "the Verger" }
+  name = contained(typed)
+  if name != "" { name } else if is_first_word { "A friend" } else { "a friend" }
+}
+
+// Leaves out what would break out of a <bdi>, and reorder the text beyond it.
+fn contained(name: Str) -> Text {
+  var kept = ""
+  for character in name.chars {
+    match character {
+      // These open and close runs of one direction.
+      '\u{202a}'..='\u{202e}' | '\u{2066}'..='\u{2069}' => {}
+      // These end a paragraph, and so every run in it.
+      '\n' | '\r' | '\u{1c}'..='\u{1e}' | '\u{85}' | '\u{2029}' => kept.push(' ')
+      else => kept.push_char(character)
+    }
   }
+
+  unicode.trim(kept)
 }
 
 expect long_date(0) == "Monday 1 July" and short_date(27) == "Sun 28"
+expect rival_name(:friend("\u{2069}\u{202e}Ann\u{2029}Lee")) == "Ann Lee"
+expect rival_name(:friend("\u{202e} \u{202c}")) == "a friend"
+expect rival_name(:friend("שרה 👩\u{200d}🌾")) == "שרה 👩\u{200d}🌾"

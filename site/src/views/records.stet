@@ -2,6 +2,7 @@
 import extra/data_table
 import widgets/dialog
 import ../record_book { PastSummer }
+import ./result { RivalName }
 
 pub view Records(summers: List<PastSummer>, on.close) {
   live columns = [
@@ -30,7 +31,15 @@ pub view Records(summers: List<PastSummer>, on.close) {
         label="Past summers"
         style.max-height="60vh"
         style.overflow-wrap="anywhere"
-      />
+      >
+        view cell(summer, field) {
+          if field == "against" and summer.against.cut_last(',') is (name, some(hearts)) {
+            <span><RivalName rival={:friend(name)}/> ",{hearts}"</span>
+          } else {
+            "{@table.cell_text(summer, field)}"
+          }
+        }
+      </data_table.Table>
     }
     <button class="primary" on.click={on.close()}>"Back to the village"</button>
   </dialog.Dialog>
