@@ -12,11 +12,16 @@ from chromium import open_site
 # On this deal, 1 July's rain is refused and every other card accepted.
 MOVES = ["turn", "umbrella"] + ["turn", "accept"] * 27 + ["turn"]
 
-# Each selector has the least contrast that its matches need.
-CHECKS = [
-    (0, {".limit": 4.5}),
-    (len(MOVES), {".limit": 4.5, ".rain-chart .bar": 3}),
-]
+# The mode makes ordinary text readable by itself. These are the things that it can lose, with the
+# contrast that they need: words in a drawing, a gauge's parts, and any bar that's drawn to scale.
+LEAST_CONTRASTS = {
+    "svg text": 4.5,
+    ".needle path, .too-wet": 3,
+    ":is(.rain-chart, .forecast) :is([style*=width], [style*=height])": 3,
+}
+
+# The first morning, a face-up card, a storm in the forecast, and the ending.
+GAMES = [[], ["turn"], ["turn", "umbrella"] * 6, MOVES]
 
 SETTLE = """async () => {
   while (!document.querySelector(".gauges")) await new Promise(done => setTimeout(done));
@@ -51,7 +56,7 @@ COMPARE = """async ([selector, ...pictures]) => {
   return [...document.querySelectorAll(selector)].flatMap(element => {
     const { x, y, width, height } = element.getBoundingClientRect();
     if (width < 1 || height < 1) return [];
-    const name = element.closest("[aria-label]").ariaLabel + " " + element.textContent;
+    const name = `${element.closest("[aria-label]")?.ariaLabel ?? ""} ${element.textContent}`;
     return [[name, contrast(x, y, width, height), contrast(x + width / 2, y + height / 2, 1, 1)]];
   });
 }"""
@@ -66,17 +71,17 @@ def measure(browser, selector):
     return browser.run(COMPARE, [selector, *pictures]) or sys.exit(f"Nothing matches {selector}.")
 
 
-def faults_in(browser, url, move_count, least_contrasts):
-    game = {"almanac_seed": 326, "shuffle_seed": 10113, "moves": MOVES[:move_count]}
+def faults_in(browser, url, moves):
+    game = {"almanac_seed": 326, "shuffle_seed": 10113, "moves": moves}
     browser.run("game => { localStorage.game = game }", json.dumps(game))
     browser.visit(url)
     browser.run(SETTLE, None)
-    for selector, least in least_contrasts.items():
+    for selector, least in LEAST_CONTRASTS.items():
         for name, contrast, _ in measure(browser, selector):
             if contrast < least:
                 yield f"{selector} ({name}) has a contrast of {contrast:.1f}, and needs {least}."
 
-    if move_count == len(MOVES):
+    if moves == MOVES:
         for name, _, middle in measure(browser, ".rain-chart .bar"):
             if (middle >= 3) != ("fell" in name):
                 yield f"Just the rain that fell should have a solid bar ({name})."
@@ -90,7 +95,7 @@ with open_site() as (browser, url):
         features = {"forced-colors": "active", "prefers-color-scheme": scheme}
         features = [{"name": name, "value": value} for name, value in features.items()]
         browser.call("Emulation.setEmulatedMedia", features=features)
-        for check in CHECKS:
-            faults += [f"{scheme}: {fault}" for fault in faults_in(browser, url, *check)]
+        for moves in GAMES:
+            faults += [f"{scheme}: {fault}" for fault in faults_in(browser, url, moves)]
 
 sys.exit("\n".join(faults) or None)
