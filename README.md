@@ -25,6 +25,7 @@ It's written in Stet, whose pages are experimental. It has only been tried in Ch
 - **The line under the deck** says how many cards are in it, from the first morning until the last night is faced. The face-up card isn't counted, refused rain is once the umbrella is up, and rain that has merged is one card.
 - **That line never gives away the deck's order.** The true count would tell you whether a refused shower had merged, and so what lies near the top. So the line has only what someone with a perfect memory could know, as the forecast does. That's one number whenever the cards you've seen settle it, and otherwise the fewest and the most that there can be, as in "26 to 28 cards left".
 - **Turning a card never brings a choice to the spot that was tapped or clicked.** If the choices are out of view, the page scrolls to show them below that spot or above it. After a key, it just scrolls them into view.
+- **In high-contrast mode,** dark or light, the crops' limits have a contrast of at least 4.5 to 1. In "Your summer in rain", rain that fell is a solid bar, and refused rain a dashed outline.
 - **Tabs** share one game. If one has missed another's moves, its next move only brings it up to date, since it was chosen for a different card. So does starting over, which throws out only the game that was on screen when you asked.
 - **If the browser can't save,** the page says so and plays on. The game is saved with the next move that can be. If the save is cleared, a new summer is dealt, except in a tab that has unsaved moves, which goes on with them.
 - **The saved game wins.** Once another tab has saved a move or a new summer, a tab drops its unsaved moves, and any record of a summer that only they finished. It's up to date at once, or if it was frozen, with its next move, which does nothing else. The deals whose cards they turned still count as seen, though.
@@ -104,6 +105,7 @@ Besides what's named above:
 - **Tabs and storage.** No button in a tab that has fallen behind changes the newer game, no shuffle is dealt twice however a summer ends, and the saved record book catches up after storage has been full. Two tabs play in drawn orders while storage fills and empties, and are compared with a model after every step. A summer is also finished in Chromium with room for anything from none of its writes to all of them.
 - **A second tap on the deck chooses nothing.** The deck is tapped at several heights in five short windows, and both choices have to come into view, clear of the finger. The distance to scroll is proved to keep them clear (views/reach.stet), but measuring the page and scrolling it are only tested.
 - **A name reorders nothing round it.** test/names.py measures where each character is drawn in the offer, the card table, the ending, the comparison and the record book, for names with each kind of character that affects direction.
+- **High-contrast mode.** test/high_contrast.py takes pictures in the dark and the light one, and measures the contrast of the words in each drawing, the gauges' dark parts, and the bars.
 - The calendar, the hearts, the storm's name, and the figures and drawings on the page.
 
 ## The code

@@ -28,3 +28,9 @@ svg { display: block; width: 100%; max-width: 14rem; overflow: visible; }
 @media (width < 40rem) {
   .gauges { grid-template-columns: repeat(2, minmax(0, 1fr)); }
 }
+
+/* High-contrast mode replaces the panel's color, but not those of the drawing. */
+@media (forced-colors: active) {
+  .limit { fill: CanvasText; }
+  .needle path, .too-wet { stroke: CanvasText; }
+}

@@ -18,4 +18,5 @@ li::before {
   border: 1.5px solid var(--rain);
   border-radius: 50%;
   background: var(--drop);
+  forced-color-adjust: none; /* It has to match the drops, which high-contrast mode leaves alone. */
 }

@@ -34,3 +34,10 @@ h3 { font-size: 1rem; line-height: 1.2; }
   .percent, .comparing .percent { font-size: 0.9rem; }
   .chance { font-size: 0.72rem; }
 }
+
+/* High-contrast mode removes any background that isn't one of its own colors. */
+@media (forced-colors: active) {
+  .bar { border: 1px solid; }
+  .rain { background: CanvasText; opacity: 1; }
+  .storm { background: Highlight; }
+}

@@ -13,3 +13,10 @@ li span { color: var(--faded-ink); white-space: nowrap; }
   ol { font-size: 0.6rem; }
   li:not(:nth-child(7n + 1)) span { visibility: hidden; }
 }
+
+/* High-contrast mode removes backgrounds and the words' colors, so the key shows the bars' shapes. */
+@media (forced-colors: active) {
+  .fell .bar, b.fell::before { background: CanvasText; }
+  header b::before { content: ""; display: inline-block; width: 0.7em; height: 0.9em; margin-right: 0.25em; }
+  b.refused::before { border: 1.5px dashed; }
+}
