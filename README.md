@@ -48,6 +48,7 @@ It's written in Stet, whose pages are experimental. It has only been tried in Ch
 - **A player can cheat, but only themselves.** The shuffle's seed and a friend's choices are in the browser's storage, where they can read them. A link hides them only from a glance, and anyone who knows its layout can write one.
 - **A browser that's killed may lose its last minute of moves,** and a reload loses any that couldn't be saved. Those cards then come again in the same order, and a deal of which nothing was saved can be taken on again. The saves stay where they are, in the browser's local storage.
 - **Unsaved moves are lost if another tab saves first,** just as they are by a reload, however many there were. So is the record book's line for a summer that only they finished.
+- **A summer's last move needs more room than the others,** since a copy of the summer is saved with it until the record book has its line. That's about 700 characters, of the five million that a browser gives. With less, the move is unsaved, and the page says so.
 - **A damaged record book may be replaced without warning.** It then shows as empty, and the next summer is number 1.
 - **A deal's past is kept only in that storage,** at about 150 characters for a finished summer, and is never trimmed. If the storage is cleared, the browser is as good as new, and offers any link. Summers that were left before there were rivals weren't noted, but no link was made to them either.
 
@@ -116,7 +117,7 @@ Besides what's named above:
 | play.stet, record_book.stet, past_deals.stet | What the page keeps and saves. rules/save.stet has what's stored with each move |
 | words.stet, news.stet, legend.stet | What the page says |
 | scene/ | The picture of the village, in SVG |
-| views/ | The card table and the panels round it |
+| views/ | The card table and the panels round it. reach.stet scrolls to the choices after a tap |
 | old_saves/ | Saves and links that every version has to open in the same way |
 
 A game is saved as its seeds and moves, so the tables in almanac.stet, and how it and deck.stet draw their random numbers, are part of what a save or a link means. So is Stet's `random`, which promises the same numbers from one release to the next.
