@@ -49,6 +49,8 @@ It's written in Stet, whose pages are experimental. It has only been tried in Ch
 - **A browser that's killed may lose its last minute of moves,** and a reload loses any that couldn't be saved. Those cards then come again in the same order, and a deal of which nothing was saved can be taken on again. The saves stay where they are, in the browser's local storage.
 - **Unsaved moves are lost if another tab saves first,** just as they are by a reload, however many there were. So is the record book's line for a summer that only they finished.
 - **A summer's last move needs more room than the others,** since a copy of the summer is saved with it until the record book has its line. That's about 700 characters, of the five million that a browser gives. With less, the move is unsaved, and the page says so.
+- **The "couldn't be saved" notice outlasts the moves that were dropped.** It stays until that tab next saves, or until it's dismissed.
+- **On a short screen, an ending's button can come under the finger that faced the last night,** so a second tap would press it. The summer is recorded either way.
 - **A damaged record book may be replaced without warning.** It then shows as empty, and the next summer is number 1.
 - **A deal's past is kept only in that storage,** at about 150 characters for a finished summer, and is never trimmed. If the storage is cleared, the browser is as good as new, and offers any link. Summers that were left before there were rivals weren't noted, but no link was made to them either.
 
