@@ -1,6 +1,8 @@
 import json
 import test_tabs { BrowserTab, css, open_tab }
-import ./helpers { accepted, anns_plan, finished_game, friend_who_chose, link_from, open_game }
+import ./helpers {
+  accepted, anns_deal, bos_plan, finished_game, friend_who_chose, link_from, open_game,
+}
 import ./rules/saved_game { SavedGame }
 
 with test_tabs
@@ -89,13 +91,13 @@ test "a challenge fits a phone from its offer to its reply, even with the widest
   name = "W".repeat(20)
   tab = open_game()
   tab.resize(390, 800)
-  tab.visit(link_from(name, anns_plan))
+  tab.visit(link_from(name, bos_plan))
   expect tab.is_visible("Not now") and fits_phone(tab)
   tab.click("Take it on")
   expect tab.is_visible("Playing against {name}") and fits_phone(tab)
 
-  friend = friend_who_chose(name, anns_plan)
-  game = SavedGame { ..finished_game(326, 10113, "A".repeat(28)), friend }
+  friend = friend_who_chose(name, bos_plan)
+  game = SavedGame { ..finished_game(anns_deal, "A".repeat(28)), friend }
   tab.store(:local, "game", json.encode(game))
   expect tab.is_visible("{name} beat you, 31 to 30") and fits_phone(tab)
   for button in ["Challenge a friend", "Compare summers", "How to play"] {

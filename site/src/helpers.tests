@@ -1,12 +1,4 @@
-// Most page tests play one summer, whose cards and events are these, a week to a line.
-//
-//   2 wedding | sun picnic | 2           | sun        | sun      | 1 washday   | 1 cricket
-//   3 picnic  | sun fête   | 1 ducks     | 2          | 2        | sun wedding | sun
-//   sun       | 2 wedding  | sun washday | hot picnic | hot      | 1           | 3 cricket
-//   1 cricket | 2 ducks    | 1           | sun        | hot fête | 4 picnic    | sun wedding
-//
-// Lettuces, lupins, peas and strawberries are picked on 10, 13, 16 and 19 July, and are followed by
-// sunflowers, pumpkins, tomatoes and carrots.
+// What the tests share: some deals and friends, and ways to open, play and read the page.
 import json
 import test_tabs { BrowserTab, open_blank_tab }
 import ./record_book { RecordBook }
@@ -16,10 +8,72 @@ import ./rules/saved_game { Move, SavedGame }
 import ./rules/summer { Summer }
 import ./rules/weather { Choice }
 
-// Opens a game in which these choices have been made, one for each day.
-pub fn open_game(choices: [Move] = [], almanac_seed: Int = 1, shuffle_seed: Int = 1) -> BrowserTab {
-  moves = choices.flat_map(choice => [Move.turn, choice])
-  open_saved(SavedGame { almanac_seed, shuffle_seed, moves })
+pub fn deal_of(almanac_seed: Int, shuffle_seed: Int) -> Deal { Deal { almanac_seed, shuffle_seed } }
+
+// Most page tests play this deal, whose cards and events are these, a week to a line.
+//
+//   2 wedding | sun picnic | 2           | sun        | sun      | 1 washday   | 1 cricket
+//   3 picnic  | sun fête   | 1 ducks     | 2          | 2        | sun wedding | sun
+//   sun       | 2 wedding  | sun washday | hot picnic | hot      | 1           | 3 cricket
+//   1 cricket | 2 ducks    | 1           | sun        | hot fête | 4 picnic    | sun wedding
+//
+// Lettuces, lupins, peas and strawberries are picked on 10, 13, 16 and 19 July, and are followed by
+// sunflowers, pumpkins, tomatoes and carrots.
+pub const usual_deal = deal_of(1, 1)
+
+// Accepting every card of this deal just beats the Verger, by 35 to 34.
+pub const close_deal = deal_of(411, 12748)
+
+// Tests of rivals and links play this deal. Its past is stored under this key.
+pub const anns_deal = deal_of(326, 10113)
+pub const anns_deal_key = "deal/326/10113"
+
+// On that deal, Ann accepts every card for 30 hearts, Bo earns 31, and the Verger 51. A plan has a
+// letter for each day: A to accept, and U for the umbrella.
+pub const anns_plan = "AAAAAAAAAAAAAAAAAAAAAAAAAAAA"
+pub const bos_plan = "UAAUAUUAUUUAUUAAAUAUAAAUAUUA"
+pub const vergers_plan = "AAAAUUAAAUAAAAUAAUAUAAAUUAAA"
+
+pub const ann = friend_who_chose("Ann", anns_plan)
+pub const anns_link = "/#5800a74ef59c43ebd738df862dd47b05487017be654ddd3444afb94c"
+pub const bos_link = "/#5800a74ef59c43ebd738df862dd47b0548769d890c4edcff2157b2"
+
+pub fn accepted(days: Int) -> List<Choice> { List.filled(days, Choice.accept) }
+pub fn refused(days: Int) -> List<Choice> { List.filled(days, Choice.umbrella) }
+
+pub fn planned(plan: Str) -> List<Choice> {
+  plan.bytes.map(letter => if letter == 'A' { Choice.accept } else { Choice.umbrella })
+}
+
+pub fn friend_who_chose(name: Str, plan: Str) -> Friend { Friend { name, plan: planned(plan) } }
+
+pub fn link_from(name: Str, plan: Str, deal: Deal = anns_deal) -> Text {
+  challenge = Challenge { deal, friend: friend_who_chose(name, plan) }
+  "/#{challenge.code()}"
+}
+
+// A game against the Verger in which these choices have been made, one for each day.
+pub fn game_on(deal: Deal, choices: [Choice] = []) -> SavedGame {
+  moves = choices.flat_map(choice => {
+    [Move.turn, if choice == :accept { Move.accept } else { Move.umbrella }]
+  })
+
+  SavedGame { almanac_seed: deal.almanac_seed, shuffle_seed: deal.shuffle_seed, moves }
+}
+
+pub fn finished_game(deal: Deal, plan: Str) -> SavedGame {
+  var game = game_on(deal, planned(plan))
+  game.moves.push(:turn)
+  game
+}
+
+// What taking on Ann's link and accepting every card saves, by the end of this many days.
+pub fn game_against_ann(days: Int) -> SavedGame {
+  SavedGame { ..game_on(anns_deal, accepted(days)), friend: ann }
+}
+
+pub fn open_game(choices: [Choice] = [], deal: Deal = usual_deal) -> BrowserTab {
+  open_saved(game_on(deal, choices))
 }
 
 pub fn open_saved(game: SavedGame, browser: Str = "tab") -> BrowserTab {
@@ -29,29 +83,22 @@ pub fn open_saved(game: SavedGame, browser: Str = "tab") -> BrowserTab {
   tab
 }
 
-pub fn accepted(days: Int) -> List<Move> { List.filled(days, Move.accept) }
-pub fn refused(days: Int) -> List<Move> { List.filled(days, Move.umbrella) }
-
-// A plan has a letter for each day: A to accept, and U for the umbrella.
-pub fn planned(plan: Str) -> List<Move> {
-  plan.bytes.map(letter => if letter == 'A' { Move.accept } else { Move.umbrella })
-}
-
-pub fn finished_game(almanac_seed: Int, shuffle_seed: Int, plan: Str) -> SavedGame {
-  moves = planned(plan).flat_map(choice => [Move.turn, choice]) + [Move.turn]
-  SavedGame { almanac_seed, shuffle_seed, moves }
-}
-
-pub fn friend_who_chose(name: Str, plan: Str) -> Friend {
-  Friend {
-    name,
-    plan: plan.bytes.map(letter => if letter == 'A' { Choice.accept } else { Choice.umbrella }),
+pub fn play_days(tab: BrowserTab, plan: Str) {
+  for letter in plan.lower_ascii().chars {
+    tab.press("t")
+    tab.press("{letter}")
   }
 }
 
-// Ann's choices on deal 326 and 10113, which earn her 31 hearts, and the Verger's, which earn 51.
-pub const anns_plan = "UAAUAUUAUUUAUUAAAUAUAAAUAUUA"
-pub const vergers_plan = "AAAAUUAAAUAAAAUAAUAUAAAUUAAA"
+pub fn all_stored(tab: BrowserTab) -> List<(Text, Text?)> {
+  tab.stored_keys(:local).map(key => (key, tab.stored(:local, key)))
+}
+
+// The number, hearts and rival of each line in the stored record book.
+pub fn stored_lines(tab: BrowserTab) -> List<(Int, Int, Text)> {
+  book = json.decode<RecordBook>(tab.stored(:local, "records") else `{}`)
+  book.summers.map(line => (line.number, line.hearts, line.against))
+}
 
 pub fn choices_of(summer: Summer) -> Text {
   summer.diary.map(day => if day.choice == :accept { "A" } else { "U" }).join("")
@@ -66,46 +113,4 @@ pub fn cards_of(summer: Summer) -> Text {
   })
 
   cards.chunks(7).map(week => week.join(" ")).join(", ")
-}
-
-// Ann's link, as it is in old_links.tests.
-pub const anns_link = "/#5800a74ef59c43ebd738df862dd47b0548769d890c4ddd34cd7b67d7"
-
-pub fn link_from(
-  name: Str,
-  plan: Str,
-  deal: Deal = Deal { almanac_seed: 326, shuffle_seed: 10113 },
-) -> Text {
-  challenge = Challenge { deal, friend: friend_who_chose(name, plan) }
-  "/#{challenge.code()}"
-}
-
-pub fn play_days(tab: BrowserTab, plan: Str) {
-  for letter in plan.lower_ascii().chars {
-    tab.press("t")
-    tab.press("{letter}")
-  }
-}
-
-pub fn all_stored(tab: BrowserTab) -> List<(Text, Text?)> {
-  tab.stored_keys(:local).map(key => (key, tab.stored(:local, key)))
-}
-
-// This Ann accepted every card of the same deal, for 30 hearts.
-pub const easy_link = "/#5800a74ef59c43ebd738df862dd47b05487017be654ddd3444afb94c"
-
-// What taking on that link and accepting every card saves, by the end of this many days.
-pub fn easy_game(days: Int) -> SavedGame {
-  SavedGame {
-    almanac_seed: 326,
-    shuffle_seed: 10113,
-    moves: accepted(days).flat_map(choice => [Move.turn, choice]),
-    friend: friend_who_chose("Ann", "A".repeat(28)),
-  }
-}
-
-// The number, hearts and rival of each line in the stored record book.
-pub fn stored_lines(tab: BrowserTab) -> List<(Int, Int, Text)> {
-  book = json.decode<RecordBook>(tab.stored(:local, "records") else `{}`)
-  book.summers.map(line => (line.number, line.hearts, line.against))
 }

@@ -3,8 +3,8 @@ import json
 import random
 import test_tabs { BrowserTab, css, open_tab }
 import ./helpers {
-  accepted, anns_link, anns_plan, finished_game, link_from, open_game, open_saved, play_days,
-  friend_who_chose,
+  accepted, anns_deal, anns_deal_key, anns_link, bos_plan, deal_of, finished_game, game_against_ann,
+  link_from, open_game, open_saved, play_days,
 }
 import ./rules/rival { Deal }
 import ./rules/saved_game { Move, SavedGame }
@@ -37,15 +37,9 @@ test "in a tab that has fallen behind, taking a challenge on only brings it up t
 
 test "a tab that has fallen behind doesn't take the deal that's being played for one given up" {
   tab = open_game()
-  newer = SavedGame {
-    almanac_seed: 326,
-    shuffle_seed: 10113,
-    moves: [:turn],
-    friend: friend_who_chose("Ann", anns_plan),
-  }
-
+  newer = SavedGame { ..game_against_ann(0), moves: [:turn] }
   tab.store(:local, "game", json.encode(newer), is_heard: false)
-  tab.store(:local, "deal/326/10113", `"seen"`, is_heard: false)
+  tab.store(:local, anns_deal_key, `"seen"`, is_heard: false)
   tab.visit(anns_link)
   expect tab.count(css("dialog")) == 0 and tab.is_visible("Playing against Ann")
 }
@@ -96,7 +90,7 @@ test "a deal that has been seen stays seen, whatever happens to the save" {
     :note_damaged | :storage_full => for step in ["New summer", "Give up"] { tab.click(step) }
   }
 
-  if mishap == :note_damaged { tab.store(:local, "deal/326/10113", "soggy") }
+  if mishap == :note_damaged { tab.store(:local, anns_deal_key, "soggy") }
   if mishap == :storage_full {
     tab.set_storage_full(false)
     tab.press("t")
@@ -108,9 +102,9 @@ test "a deal that has been seen stays seen, whatever happens to the save" {
 
 test "a reply is understood however many summers have been finished since" {
   set_time_limit(180s)
-  tab = open_saved(finished_game(326, 10113, anns_plan))
+  tab = open_saved(finished_game(anns_deal, bos_plan))
   for seed in 0..30 {
-    tab.store(:local, "game", json.encode(finished_game(seed, seed, anns_plan)))
+    tab.store(:local, "game", json.encode(finished_game(deal_of(seed, seed), bos_plan)))
   }
 
   tab.reload()
@@ -120,8 +114,8 @@ test "a reply is understood however many summers have been finished since" {
 
 test "a link with the largest or the smallest seeds can be played and reloaded" {
   seed = each(Int.max_value(), Int.min_value(), -1)
-  deal = Deal { almanac_seed: seed, shuffle_seed: seed }
-  tab = open_tab(link_from("Ann", anns_plan, deal: deal))
+  deal = deal_of(seed, seed)
+  tab = open_tab(link_from("Bo", bos_plan, deal: deal))
   tab.click("Take it on")
   tab.press("t")
   tab.reload()
@@ -134,7 +128,7 @@ test "no link starts a deal again once a card of it has been turned" {
   set_time_limit(300s)
   var rng = random.new(each(0..4)), turned = Set<Deal>()
   tabs = [open_game(), open_tab("/")]
-  deals = List.filled_by(3, seed => Deal { almanac_seed: 1, shuffle_seed: seed + 1 })
+  deals = List.filled_by(3, seed => deal_of(1, seed + 1))
   for _ in 0..60 {
     tab = tabs[rng.below(2)]
     was = saved_in(tab)
@@ -155,7 +149,7 @@ test "no link starts a deal again once a card of it has been turned" {
         2 | 3 => tab.press(if was.moves.size % 2 == 0 { "t" } else { "u" })
         else => {
           deal = deals[rng.below(3)]
-          tab.visit(link_from("Ann", anns_plan, deal: deal))
+          tab.visit(link_from("Bo", bos_plan, deal: deal))
           expect tab.is_visible("Take it on") == (deal != was.deal() and not turned.has(deal))
           expect tab.is_visible(already_seen) == (deal != was.deal() and turned.has(deal))
         }

@@ -1,5 +1,8 @@
 import test_tabs { BrowserTab }
-import ./helpers { accepted, anns_plan, finished_game, friend_who_chose, open_game, open_saved }
+import ./helpers {
+  accepted, anns_deal, anns_deal_key, bos_plan, finished_game, friend_who_chose, open_game,
+  open_saved,
+}
 
 with test_tabs
 
@@ -26,8 +29,8 @@ test "a deal's choices are noted on its last night, and stay after the next summ
 }
 
 test "a summer that was finished before there were rivals is noted when it's opened" {
-  tab = open_saved(finished_game(326, 10113, anns_plan))
-  expect noted(tab, key: "deal/326/10113") == Past.finished(friend_who_chose("", anns_plan).plan)
+  tab = open_saved(finished_game(anns_deal, bos_plan))
+  expect noted(tab, key: anns_deal_key) == Past.finished(friend_who_chose("", bos_plan).plan)
 }
 
 test "whenever storage is full, a deal is noted by the time that the game is saved" {

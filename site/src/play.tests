@@ -1,6 +1,6 @@
 import json
 import test_tabs { BrowserTab, css, open_tab }
-import ./helpers { accepted, open_game }
+import ./helpers { accepted, game_on, open_game, usual_deal }
 import ./rules/saved_game { Move, SavedGame }
 
 with test_tabs
@@ -39,8 +39,7 @@ test "a tab that's open keeps its game when the save is damaged, and mends it" {
   tab = open_game(choices: accepted(1))
   tab.store(:local, "game", "soggy")
   tab.click("Turn a card")
-  expect saved_in(tab)
-    == SavedGame { almanac_seed: 1, shuffle_seed: 1, moves: [:turn, :accept, :turn] }
+  expect saved_in(tab) == SavedGame { ..game_on(usual_deal), moves: [:turn, :accept, :turn] }
 }
 
 test "the game goes on when it can't be saved" {
@@ -132,7 +131,7 @@ test "just the moves in turn are saved, each as it was made" {
   earlier = accepted(each(0, 26))
   by_key = each(true, false)
   tab = open_game(choices: earlier)
-  var kept = earlier.flat_map(choice => [Move.turn, choice])
+  var kept = game_on(usual_deal, earlier).moves
   for move in presses {
     is_in_turn = kept.size <= 2 * 28 and (move == :turn) == (kept.size % 2 == 0)
     (key, button) = match move {
@@ -144,7 +143,7 @@ test "just the moves in turn are saved, each as it was made" {
     if by_key or not is_in_turn { tab.press(key) } else { tab.click(css(button)) }
     if is_in_turn { kept.push(move) }
     expect tab.stored(:local, "game")
-      == json.encode(SavedGame { almanac_seed: 1, shuffle_seed: 1, moves: kept })
+      == json.encode(SavedGame { ..game_on(usual_deal), moves: kept })
     expect tab.count(css(".calendar .past")) == kept.size / 2
     expect tab.count(css(".sheltered")) == kept.count(it => it == :umbrella)
   }

@@ -1,9 +1,12 @@
 // A summer's way into the record book, when storage has room for only some of what's written.
 import json
 import test_tabs { BrowserTab, css, open_blank_tab, open_tab }
-import ./helpers { all_stored, easy_game, easy_link, friend_who_chose, stored_lines }
+import ./helpers {
+  all_stored, ann, anns_deal, anns_deal_key, anns_link, anns_plan, finished_game, friend_who_chose,
+  game_against_ann, stored_lines,
+}
 import ./rules/past { Past }
-import ./rules/saved_game { Move, SavedGame }
+import ./rules/saved_game { SavedGame }
 
 with test_tabs
 
@@ -13,8 +16,8 @@ const storage_size = 5 * 1024 * 1024
 // Opens Ann's deal before its last night, with room to store this many more characters.
 fn open_with_room(characters: Int) -> BrowserTab {
   tab = open_blank_tab()
-  tab.store(:local, "game", json.encode(easy_game(28)))
-  tab.store(:local, "deal/326/10113", `"seen"`)
+  tab.store(:local, "game", json.encode(game_against_ann(28)))
+  tab.store(:local, anns_deal_key, `"seen"`)
   used = all_stored(tab).sum(((key, text)) => key.size + (text else "").size)
   tab.store(:local, "x", "x".repeat(storage_size - used - "x".size - characters))
   tab.visit("/")
@@ -60,7 +63,7 @@ test "whatever room there was, a summer can be gone back to, or else is recorded
   expect stored_lines(second) == one_line
   first.click("New summer")
   if first.is_visible("Give up") { first.click("Give up") }
-  first.visit("/?loaded=afresh{easy_link[1..]}")
+  first.visit("/?loaded=afresh{anns_link[1..]}")
   expect first.texts(css("dialog h2")) == ["You and Ann tied on 30"]
   expect stored_lines(first) == one_line
 }
@@ -73,7 +76,7 @@ fn open_with_old_book(game: SavedGame, line_end: Str, past: Past?) -> BrowserTab
   tab = open_blank_tab()
   tab.store(:local, "game", json.encode(game))
   tab.store(:local, "records", `{"summers":[` + old_line + line_end + "]}")
-  tab.store(:local, "deal/326/10113", past.map(it => json.encode(it)))
+  tab.store(:local, anns_deal_key, past.map(it => json.encode(it)))
   tab.visit("/")
   tab
 }
@@ -82,7 +85,7 @@ const all_accepted = Past.finished(friend_who_chose("", "A".repeat(28)).plan)
 
 test "a summer that an earlier version finished and recorded isn't added again" {
   set_time_limit(120s)
-  finished = SavedGame { ..easy_game(28), moves: easy_game(28).moves + [Move.turn] }
+  finished = SavedGame { ..finished_game(anns_deal, anns_plan), friend: ann }
   (line_end, past) = each((`,"against":"Ann, 30"}`, some(all_accepted)), ("}", none))
   tab = open_with_old_book(finished, line_end, past)
   book = tab.stored(:local, "records")
@@ -92,14 +95,14 @@ test "a summer that an earlier version finished and recorded isn't added again" 
 }
 
 test "nor is one that it recorded without saving the last moves" {
-  tab = open_with_old_book(easy_game(28), `,"against":"Ann, 30"}`, all_accepted)
+  tab = open_with_old_book(game_against_ann(28), `,"against":"Ann, 30"}`, all_accepted)
   tab.click("Face the last night")
   tab.reload()
   expect tab.is_visible("You and Ann tied on 30") and stored_lines(tab) == one_line
 }
 
 test "a summer is added though another has the same figures" {
-  tab = open_with_old_book(easy_game(28), `,"against":"Ann, 30"}`, Past.seen)
+  tab = open_with_old_book(game_against_ann(28), `,"against":"Ann, 30"}`, Past.seen)
   tab.click("Face the last night")
   expect stored_lines(tab) == one_line + [(2, 30, "Ann, 30")]
 }

@@ -2,7 +2,7 @@
 import json
 import random
 import test_tabs { BrowserTab, css, open_tab }
-import ./helpers { easy_game, easy_link, open_saved, play_days, stored_lines }
+import ./helpers { anns_deal_key, anns_link, game_against_ann, open_saved, play_days, stored_lines }
 import ./rules/past { Past }
 import ./rules/saved_game { Move, SavedGame }
 
@@ -10,7 +10,7 @@ with test_tabs
 
 // Takes on Ann's link and accepts these many cards, and then some more while storage is full.
 fn open_with_unsaved(saved_days: Int, unsaved_days: Int) -> BrowserTab {
-  tab = open_tab(easy_link)
+  tab = open_tab(anns_link)
   tab.click("Take it on")
   play_days(tab, "A".repeat(saved_days))
   tab.set_storage_full(true)
@@ -89,7 +89,7 @@ test "a summer that two tabs finished has one line, and the next two have theirs
 
 test "a summer that only unsaved moves finished leaves no record, but its cards stay seen" {
   set_time_limit(120s)
-  tab = open_saved(easy_game(27))
+  tab = open_saved(game_against_ann(27))
   tab.set_storage_full(true)
   for key in ["t", "a", "t"] { tab.press(key) }
   expect rivals_shown(tab) == ["Ann, 30"]
@@ -104,7 +104,7 @@ test "a summer that only unsaved moves finished leaves no record, but its cards 
   expect tab.is_visible("Tuesday 2 July") and stored_lines(tab).is_empty()
   expect tab.stored(:local, "game")
     == json.encode(SavedGame { ..newer, moves: [:turn, :accept, :turn] })
-  tab.visit(easy_link)
+  tab.visit(anns_link)
   expect tab.is_visible("You've already seen this summer's cards")
 }
 
@@ -112,7 +112,7 @@ test "unsaved moves are saved with the next one if the save was cleared or damag
   tab = open_with_unsaved(2, 1)
   tab.store(:local, "game", each(none, some("soggy")), is_heard: each(true, false))
   play_days(tab, "A")
-  expect tab.stored(:local, "game") == json.encode(easy_game(4))
+  expect tab.stored(:local, "game") == json.encode(game_against_ann(4))
 }
 
 test "a first visit's deck isn't dealt again after its unsaved moves were dropped" {
@@ -121,7 +121,7 @@ test "a first visit's deck isn't dealt again after its unsaved moves were droppe
   tab.set_storage_full(true)
   tab.press("t")
   tab.set_storage_full(false)
-  tab.store(:local, "game", json.encode(easy_game(2)))
+  tab.store(:local, "game", json.encode(game_against_ann(2)))
   expect shows_by_next_move(tab, "Tuesday 2 July")
   tab.store(:local, "game", none)
   expect tab.is_visible("Turn a card to begin the summer.")
@@ -165,9 +165,9 @@ fn step(tab: BrowserTab, take progress: Progress, starts_over: Bool, refuses: Bo
 // Two tabs take turns from the last day of a summer, while storage fills and empties.
 test "whatever the tabs and reloads, the saved game wins, and a move is saved if there's room" {
   set_time_limit(300s)
-  var rng = random.new(each(0..24)), saved = Progress { moves: easy_game(27).moves }
+  var rng = random.new(each(0..24)), saved = Progress { moves: game_against_ann(27).moves }
   var unsaved: List<Progress?> = [none, none]
-  tabs = [open_saved(easy_game(27)), open_tab("/")]
+  tabs = [open_saved(game_against_ann(27)), open_tab("/")]
   for _ in 0..6 {
     (at, is_full) = (rng.below(2), rng.chance(0.5))
     tab = tabs[at]
@@ -192,7 +192,7 @@ test "whatever the tabs and reloads, the saved game wins, and a move is saved if
       expect shows(tab, now)
       expect json.decode<SavedGame>(tab.stored(:local, "game") else "").moves == saved.moves
       expect stored_lines(tab).size == saved.finished
-      past = json.decode<Past>(tab.stored(:local, "deal/326/10113") else "")
+      past = json.decode<Past>(tab.stored(:local, anns_deal_key) else "")
       expect (past is :finished(_)) == (saved.finished > 0)
     }
   }

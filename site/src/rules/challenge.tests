@@ -1,10 +1,7 @@
-import ../helpers { anns_plan, friend_who_chose }
+import ../helpers { ann, anns_deal, bos_plan, friend_who_chose }
 
 fn challenge_from(name: Str) -> Challenge {
-  Challenge {
-    deal: Deal { almanac_seed: 326, shuffle_seed: 10113 },
-    friend: friend_who_chose(name, anns_plan),
-  }
+  Challenge { deal: anns_deal, friend: friend_who_chose(name, bos_plan) }
 }
 
 test "a code reads back as its challenge" (deal: Deal, umbrellas: [Bool; 28], typed: Text) {
@@ -14,7 +11,7 @@ test "a code reads back as its challenge" (deal: Deal, umbrellas: [Bool; 28], ty
 }
 
 test "a code that's cut short anywhere, or has any character changed, added or lost, is broken" {
-  code = challenge_from(each("", "Ann", "<b>Zoë</b> & co")).code()
+  code = challenge_from(each("", "Bo", "<b>Zoë</b> & co")).code()
   for at in 0..code.size {
     (before, after) = (code[..at], code[at + 1..])
     expect Challenge.read(before) is none and Challenge.read("{before}{after}") is none
@@ -32,13 +29,13 @@ test "any bytes with the right CRC are read or refused, and never panic" (bytes:
 }
 
 test "a code of an unknown version isn't guessed at" {
-  var bytes = challenge_from("Ann").bytes()
+  var bytes = challenge_from("Bo").bytes()
   bytes[0] = 2
   expect Challenge.read(codec.hex(sealed(veiled(bytes)))) is none
 }
 
 test "a code doesn't show the seeds, the choices or the name, even as hex" {
-  challenge = Challenge { ..challenge_from("Ann"), friend: friend_who_chose("Ann", "A".repeat(28)) }
+  challenge = Challenge { deal: anns_deal, friend: ann }
   for telltale in ["326", "10113", "0146", "2781", "0000", codec.hex("Ann")] {
     expect not challenge.code().contains(telltale)
   }

@@ -1,21 +1,22 @@
+import ./rival { Deal }
 import ./saved_game { Move, SavedGame }
-import ../helpers { cards_of, choices_of, finished_game }
+import ../helpers { anns_deal, cards_of, choices_of, close_deal, deal_of, finished_game }
 
-fn vergers_summer(almanac_seed: Int, shuffle_seed: Int) -> Summer {
-  game = finished_game(almanac_seed, shuffle_seed, "A".repeat(28))
+fn vergers_summer(deal: Deal) -> Summer {
+  game = finished_game(deal, "A".repeat(28))
   game.contest()?.theirs else panic("the summer is over")
 }
 
 test "the Verger turns his own cards, and makes his own choices" {
-  summer = vergers_summer(326, 10113)
+  summer = vergers_summer(anns_deal)
   expect choices_of(summer) == "AAAAUUAAAUAAAAUAAUAUAAAUUAAA"
   expect cards_of(summer) == "2 S S S 2 1 7, S H H 3 S 2 S, 3 S 2 7 S 2 S, 8 S 4 10 H 11 S"
   expect summer.tally().hearts == 51 and summer.stage == :over(0)
-  expect choices_of(vergers_summer(411, 12748)) == "AUAUUAUUUAUAAUUUAAUUAUUAUAAA"
+  expect choices_of(vergers_summer(close_deal)) == "AUAUUAUUUAUAAUUUAAUUAUUAUAAA"
 }
 
 test "on 28 July he accepts rain that drowns a crop, if it would drown that night anyway" {
-  summer = vergers_summer(429, 13306)
+  summer = vergers_summer(deal_of(429, 13306))
   expect choices_of(summer) == "UAAAAAAAAUAUAUUUAUUUUUAAUAUA" and summer.tally().hearts == 38
   expect summer.diary[27].card == :rain(25)
   expect summer.crops_lost_on(27).map(garden => garden.planting.crop) == [:sunflowers]
@@ -39,5 +40,5 @@ test "his summer is that of a player who follows his rule" (almanac_seed: u32, s
   }
 
   save.moves.push(:turn)
-  expect vergers_summer(almanac_seed, shuffle_seed) == save.replay().summer
+  expect vergers_summer(save.deal()) == save.replay().summer
 }

@@ -1,12 +1,14 @@
 // The line under the deck.
 import test_tabs { BrowserTab, css, open_tab }
-import ../helpers { accepted, anns_plan, link_from, open_game, planned, vergers_plan }
+import ../helpers {
+  accepted, anns_deal, bos_plan, close_deal, deal_of, link_from, open_game, planned, vergers_plan,
+}
 
 with test_tabs
 
 fn line(tab: BrowserTab) -> Text { tab.texts(css(".cards-left")).join(" and ") }
 
-// Plays deal 326 and 10113 from its first morning to its ending.
+// Plays Ann's deal from its first morning to its ending.
 fn accept_every_card(tab: BrowserTab) {
   expect line(tab) == "28 cards left"
   for date in 1..=28 {
@@ -28,19 +30,19 @@ fn accept_every_card(tab: BrowserTab) {
 
 test "the deck goes down by one for each card that's turned, and the ending has no count" {
   set_time_limit(120s)
-  accept_every_card(open_game(almanac_seed: 326, shuffle_seed: 10113))
+  accept_every_card(open_game(deal: anns_deal))
 }
 
 test "the count is the same against a friend, whatever they chose" {
   set_time_limit(120s)
-  tab = open_tab(link_from("Ann", each(anns_plan, vergers_plan)))
+  tab = open_tab(link_from("Cy", each(bos_plan, vergers_plan)))
   tab.click("Take it on")
-  expect tab.is_visible("Playing against Ann")
+  expect tab.is_visible("Playing against Cy")
   accept_every_card(tab)
 }
 
 test "a refused sun stays out, after a reload and in another tab too, until a new summer" {
-  tab = open_game(choices: accepted(1), almanac_seed: 326, shuffle_seed: 10113)
+  tab = open_game(choices: accepted(1), deal: anns_deal)
   tab.click("Turn a card")
   expect tab.is_visible("Let it shine") and line(tab) == "26 cards left"
   tab.click("Umbrella up")
@@ -54,7 +56,7 @@ test "a refused sun stays out, after a reload and in another tab too, until a ne
 }
 
 test "rain that's refused on the last day goes back into the empty deck" {
-  tab = open_game(choices: accepted(27), almanac_seed: 411, shuffle_seed: 12748)
+  tab = open_game(choices: accepted(27), deal: close_deal)
   tab.click("Turn a card")
   expect tab.is_visible("It falls tonight as 4") and line(tab) == "No cards left"
   tab.click("Umbrella up")
@@ -66,7 +68,7 @@ test "rain that's refused on the last day goes back into the empty deck" {
 const thinning_plan = "UAUAAAUAAUUAAAAUUAAAAAAUAAAA"
 
 fn open_thinning_deck(days: Int) -> BrowserTab {
-  open_game(choices: planned(thinning_plan)[..days], almanac_seed: 5000, shuffle_seed: 155007)
+  open_game(choices: planned(thinning_plan)[..days], deal: deal_of(5000, 155007))
 }
 
 fn face_up(tab: BrowserTab) -> Text? { tab.attribute(css(".flip .face"), "aria-label") }
@@ -97,7 +99,7 @@ test "the sunny days from an empty deck leave it empty" {
 
 // Each of these refuses a 2 on the first day, and then really has 28, 27 or 26 cards.
 test "the line doesn't give away whether a refused shower has merged" {
-  tab = open_game(choices: planned("U"), almanac_seed: 5000, shuffle_seed: each(0, 1, 15))
+  tab = open_game(choices: planned("U"), deal: deal_of(5000, each(0, 1, 15)))
   expect face_up(tab) == "Shower, +2 water" and line(tab) == "26 to 28 cards left"
 }
 

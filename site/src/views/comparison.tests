@@ -1,5 +1,5 @@
 import test_tabs { BrowserTab, css }
-import ../helpers { anns_plan, finished_game, friend_who_chose, open_saved }
+import ../helpers { anns_deal, bos_plan, close_deal, finished_game, friend_who_chose, open_saved }
 import ../rules/saved_game { SavedGame }
 
 with test_tabs
@@ -31,12 +31,12 @@ fn marked_days(tab: BrowserTab) -> List<Text> { tab.texts(css("tr:has(mark) .row
 
 test "each day has both cards, choices, hearts and losses, and then come the night and the storms" {
   set_time_limit(120s)
-  tab = compare(finished_game(326, 10113, anns_plan))
+  tab = compare(finished_game(anns_deal, bos_plan))
   expect tab.texts(css("dialog h2")) == ["The Verger beat you, 51 to 31"]
   expect tab.texts(css("thead th")) == ["Day", "You", "The Verger"]
   expect tab.texts(css(".row-name"))
     == List.filled_by(28, day => "{day + 1} July") + ["Last night", "Storm"]
-  expect choices(tab, 2) == anns_plan and choices(tab, 3) == "AAAAUUAAAUAAAAUAAUAUAAAUUAAA"
+  expect choices(tab, 2) == bos_plan and choices(tab, 3) == "AAAAUUAAAUAAAAUAAUAUAAAUUAAA"
   expect cards(tab, 2) == "2 S S S 5 1 4 S H H 8 S 2 S 12 S 5 2 4 S 2 S S 1 4 3 H 4"
   expect cards(tab, 3) == "2 S S S 2 1 7 S H H 3 S 2 S 3 S 2 7 S 2 S 8 S 4 10 H 11 S"
   expect marked_days(tab) == ["1 July"]
@@ -53,15 +53,15 @@ test "each day has both cards, choices, hearts and losses, and then come the nig
 
 test "just the first different choice is marked, and none if there was none" {
   set_time_limit(120s)
-  tab = compare(finished_game(411, 12748, "A".repeat(28)))
+  tab = compare(finished_game(close_deal, "A".repeat(28)))
   expect marked_days(tab) == ["2 July"]
-  expect marked_days(compare(finished_game(411, 12748, "AUAUUAUUUAUAAUUUAAUUAUUAUAAA"))).is_empty()
+  expect marked_days(compare(finished_game(close_deal, "AUAUUAUUUAUAAUUUAAUUAUUAUAAA"))).is_empty()
 }
 
 test "the last night has its own rain and losses" {
   set_time_limit(120s)
-  friend = friend_who_chose("Bo", "UAAUAUUAUUUAUUAAAUAUAAAUAUUU")
-  tab = compare(SavedGame { ..finished_game(326, 10113, anns_plan), friend })
+  friend = friend_who_chose("Cy", "UAAUAUUAUUUAUUAAAUAUAAAUAUUU")
+  tab = compare(SavedGame { ..finished_game(anns_deal, bos_plan), friend })
   expect marked_days(tab) == ["28 July"]
   expect entry(tab, 28, 3) == ["26 hearts"]
   expect tab.name_of(css("{cell(29, 3)} .card-chip")) == "Rain 5"
@@ -69,7 +69,7 @@ test "the last night has its own rain and losses" {
 }
 
 test "the keyboard can reach the table, to scroll it" {
-  tab = compare(finished_game(326, 10113, anns_plan))
+  tab = compare(finished_game(anns_deal, bos_plan))
   tab.press("tab")
   expect tab.is_focused(css("dialog :has(> table)"))
   tab.press("escape")
@@ -79,7 +79,7 @@ test "the keyboard can reach the table, to scroll it" {
 test "both summers fit side by side on a phone, even with the widest name" {
   set_time_limit(120s)
   friend = friend_who_chose("W".repeat(20), "U".repeat(28))
-  tab = compare(SavedGame { ..finished_game(326, 10113, anns_plan), friend })
+  tab = compare(SavedGame { ..finished_game(anns_deal, bos_plan), friend })
   tab.resize(390, 800)
   for part in ["html", "dialog", "dialog :has(> table)", "thead th:last-child"] {
     expect not tab.overflows_horizontally(css(part))

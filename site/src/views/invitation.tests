@@ -1,7 +1,8 @@
 import test_tabs { css }
-import ../helpers { accepted, anns_plan, finished_game, friend_who_chose, open_game, open_saved }
+import ../helpers {
+  accepted, ann, anns_deal, bos_plan, finished_game, friend_who_chose, open_game, open_saved,
+}
 import ../rules/challenge { Challenge }
-import ../rules/rival { Deal }
 import ../rules/saved_game { SavedGame }
 
 with test_tabs
@@ -14,28 +15,25 @@ test "there's no link to be had before the last night" {
 }
 
 test "the link that's shown and copied has my deal, choices and name, and not my rival's" {
-  friend = friend_who_chose("Bo", "A".repeat(28))
-  tab = open_saved(SavedGame { ..finished_game(326, 10113, anns_plan), friend })
+  tab = open_saved(SavedGame { ..finished_game(anns_deal, bos_plan), friend: ann })
   tab.click("Challenge a friend")
-  tab.type("Your name", " Ann ")
+  tab.type("Your name", " Bo ")
   tab.click("Copy link")
   expect tab.copied() == tab.value("Link") and tab.is_visible("Copied.")
 
   link = tab.value("Link")
   (site, code) = link.cut('#')
   expect site.starts_with("http") and site.ends_with("/")
-  expect Challenge.read(code else "") == Challenge {
-    deal: Deal { almanac_seed: 326, shuffle_seed: 10113 },
-    friend: friend_who_chose("Ann", anns_plan),
-  }
+  expect Challenge.read(code else "")
+    == Challenge { deal: anns_deal, friend: friend_who_chose("Bo", bos_plan) }
 
   // What's on the clipboard is no longer the link that's shown.
-  tab.type("Your name", "Annie")
+  tab.type("Your name", "Bob")
   expect not tab.is_visible("Copied.")
 }
 
 test "a name is asked for by keyboard, and remembered" {
-  tab = open_saved(finished_game(326, 10113, anns_plan))
+  tab = open_saved(finished_game(anns_deal, bos_plan))
   tab.press_in("Challenge a friend", "enter")
   expect tab.is_focused("Your name") and tab.value("Your name") == ""
   tab.type("Your name", " Tabitha Augusta Tuttle")

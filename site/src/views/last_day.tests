@@ -1,14 +1,15 @@
 // What the buttons say on 28 July, when nothing is left to chance.
 import random
 import test_tabs { BrowserTab, css }
-import ../helpers { accepted, open_game, planned, refused }
-import ../rules/saved_game { Move }
+import ../helpers { accepted, anns_deal, deal_of, open_game, planned, refused }
+import ../rules/rival { Deal }
+import ../rules/weather { Choice }
 
 with test_tabs
 
 // Opens a game in which these choices have been made, and turns the next card.
-fn open_at_card(almanac_seed: Int, shuffle_seed: Int, choices: [Move]) -> BrowserTab {
-  tab = open_game(choices: choices, almanac_seed: almanac_seed, shuffle_seed: shuffle_seed)
+fn open_at_card(deal: Deal, choices: [Choice]) -> BrowserTab {
+  tab = open_game(choices: choices, deal: deal)
   tab.click("Turn a card")
   tab
 }
@@ -20,7 +21,7 @@ fn lines_on(tab: BrowserTab, button: Str) -> List<Text> {
 }
 
 test "the umbrella doesn't seem to save sunflowers that the same rain drowns that night" {
-  tab = open_at_card(326, 10113, planned("UAAUAUUAUUUAUUAAAUAUAAAUAUU"))
+  tab = open_at_card(anns_deal, planned("UAAUAUUAUUUAUUAAAUAUAAAUAUU"))
   expect lines_on(tab, "Umbrella up") == [
     "Gardens −1",
     "It falls tonight as 5",
@@ -39,12 +40,12 @@ test "the umbrella doesn't seem to save sunflowers that the same rain drowns tha
 }
 
 test "the day before, neither button says anything of the night" {
-  tab = open_at_card(326, 10113, planned("UAAUAUUAUUUAUUAAAUAUAAAUAU"))
+  tab = open_at_card(anns_deal, planned("UAAUAUUAUUUAUUAAAUAUAAAUAU"))
   expect tab.is_visible("Saturday 27 July") and not tab.has_text(css(".choices"), "night")
 }
 
 test "tonight's rain includes the rest of the deck, and spares a crop that's short of its limit" {
-  tab = open_at_card(345, 10702, planned("UUAAUUAUUAAAUUUUAAUUUAUUUUA"))
+  tab = open_at_card(deal_of(345, 10702), planned("UUAAUUAUUAAAUUUUAAUUUAUUUUA"))
   expect lines_on(tab, "Let it rain") == [
     "Gardens +11",
     "The wedding is drenched",
@@ -71,7 +72,7 @@ test "tonight's rain includes the rest of the deck, and spares a crop that's sho
 }
 
 fn open_at_full_pumpkins() -> BrowserTab {
-  open_at_card(350, 10857, planned("AUAUAAUAUUUAAUUAUUAAAUAAAUA"))
+  open_at_card(deal_of(350, 10857), planned("AUAUAAUAUUUAAUUAUUAAAUAAAUA"))
 }
 
 test "a dry card's buttons tell of the night too" {
@@ -95,7 +96,7 @@ test "a crop that will drown tonight lives until the last night is faced" {
 }
 
 test "a crop that dries out by day, or has wilted already, doesn't drown as well" {
-  tab = open_at_card(307, 9524, refused(27))
+  tab = open_at_card(deal_of(307, 9524), refused(27))
   expect lines_on(tab, "Let it shine")
     == ["Gardens −3", "A perfect picnic ♥", "The sunflowers dry out", "Rain tonight: 43 in all"]
   expect lines_on(tab, "Umbrella up") == [
@@ -107,7 +108,7 @@ test "a crop that dries out by day, or has wilted already, doesn't drown as well
 }
 
 test "both buttons say so if the deck has no rain left" {
-  tab = open_at_card(300, 9307, accepted(27))
+  tab = open_at_card(deal_of(300, 9307), accepted(27))
   expect lines_on(tab, "Let it shine")
     == ["Gardens −2", "The fête is a triumph ♥♥", "No rain tonight"]
   expect lines_on(tab, "Umbrella up")
@@ -118,7 +119,7 @@ test "the longest list fits a phone, with nothing cut off" {
   set_time_limit(120s)
 
   // This has every kind of line, with the wordiest event and all four crops.
-  tab = open_at_card(1125, 1125, planned("UUAAUUAUUAUAUAAUAUUUUAUUUAU"))
+  tab = open_at_card(deal_of(1125, 1125), planned("UUAAUUAUUAUAUAAUAUUUUAUUUAU"))
   tab.resize(390, 800)
   expect lines_on(tab, "Umbrella up").size == 8
   expect not tab.overflows_horizontally(css("html, .choice, .effects, .effects > span"))
@@ -163,8 +164,8 @@ fn losses(before: Village, after: Village) -> List<Text> {
 test "a button tells of just the rain and the losses that follow from pressing it" {
   set_time_limit(300s)
   var rng = random.new(each(0..16))
-  choices = List.filled_by(27, _ => if rng.chance(0.5) { Move.accept } else { Move.umbrella })
-  tab = open_at_card(rng.below(1_000_000_000), rng.below(1_000_000_000), choices)
+  choices = List.filled_by(27, _ => if rng.chance(0.5) { Choice.accept } else { Choice.umbrella })
+  tab = open_at_card(deal_of(rng.below(1_000_000_000), rng.below(1_000_000_000)), choices)
   button = css(each(".choice-accept", ".choice-umbrella"))
   lines = lines_on(tab, button)
 

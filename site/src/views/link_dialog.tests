@@ -2,14 +2,13 @@
 import json
 import test_tabs { BrowserTab, css, open_tab }
 import ../helpers {
-  anns_link, anns_plan, finished_game, link_from, open_saved, play_days, vergers_plan, open_game,
-  accepted, all_stored,
+  accepted, all_stored, anns_deal, anns_link, bos_link, bos_plan, finished_game, link_from,
+  open_game, open_saved, play_days, vergers_plan,
 }
 import ../record_book { RecordBook }
 
 with test_tabs
 
-const offer = "Ann challenges you to their summer"
 const already_seen = "You've already seen this summer's cards"
 
 fn make_link(tab: BrowserTab, name: Str) -> Text {
@@ -28,7 +27,7 @@ test "declining either question changes nothing, and a reload asks nothing" {
   tab = open_game(choices: accepted(3))
   before = all_stored(tab)
   tab.visit(anns_link)
-  expect tab.is_visible(offer)
+  expect tab.is_visible("Ann challenges you to their summer")
   for step in each(["Not now"].list(), ["Take it on", "Keep playing"].list()) { tab.click(step) }
   expect tab.count(css("dialog")) == 0 and tab.address() == "/"
   tab.reload()
@@ -38,44 +37,44 @@ test "declining either question changes nothing, and a reload asks nothing" {
 
 test "a challenge goes to a second browser, is played there, and comes back as a reply" {
   set_time_limit(180s)
-  ann = open_saved(finished_game(326, 10113, anns_plan), browser: "ann")
-  link = make_link(ann, " Ann ")
-  expect link == anns_link
-  ann.click("Another summer")
-  play_days(ann, "AAAAA")
+  bo = open_saved(finished_game(anns_deal, bos_plan), browser: "bo")
+  link = make_link(bo, " Bo ")
+  expect link == bos_link
+  bo.click("Another summer")
+  play_days(bo, "AAAAA")
 
   zoe = open_game(choices: accepted(3))
   zoe.visit(link)
-  expect zoe.is_visible(offer)
+  expect zoe.is_visible("Bo challenges you to their summer")
   for step in ["Take it on", "Give up"] { zoe.click(step) }
-  expect zoe.is_visible("Monday 1 July") and zoe.is_visible("Playing against Ann")
+  expect zoe.is_visible("Monday 1 July") and zoe.is_visible("Playing against Bo")
   expect not zoe.screen().contains("31")
   play_days(zoe, "A".repeat(10))
   zoe.visit(link)
   expect zoe.count(css("dialog")) == 0 and zoe.address() == "/"
   zoe.reload()
-  expect zoe.is_visible("Wednesday 10 July") and zoe.is_visible("Playing against Ann")
+  expect zoe.is_visible("Wednesday 10 July") and zoe.is_visible("Playing against Bo")
   play_days(zoe, "A".repeat(18))
   zoe.click("Face the last night")
   cards = List.filled_by(28, day => zoe.name_of(css(".day-{day + 1} .card-chip"))).join(" ")
   expect cards.replace("Sunshine", "S").replace("Scorcher", "H").replace("Rain ", "")
     == "2 S S S 2 1 1 1 S H H 3 S 2 S 3 S 2 2 1 S 2 S S 1 4 1 H"
-  expect zoe.is_visible("Ann beat you, 31 to 30") and rivals_in_book(zoe) == ["Ann, 31"]
+  expect zoe.is_visible("Bo beat you, 31 to 30") and rivals_in_book(zoe) == ["Bo, 31"]
   reply = make_link(zoe, "<b>Zoë</b> & co")
   zoe.click("Same calendar, reshuffled")
   expect zoe.is_visible("Playing against the Verger")
 
-  before = all_stored(ann)
-  ann.visit(reply)
-  expect ann.texts(css("dialog h2")) == ["You beat <b>Zoë</b> & co, 31 to 30"]
-  expect ann.texts(css("tr:has(mark) .row-name")) == ["1 July"] and ann.address() == "/"
-  ann.click("Back to the village")
-  expect ann.is_visible("Friday 5 July") and ann.is_visible("Playing against the Verger")
-  expect all_stored(ann) == before
+  before = all_stored(bo)
+  bo.visit(reply)
+  expect bo.texts(css("dialog h2")) == ["You beat <b>Zoë</b> & co, 31 to 30"]
+  expect bo.texts(css("tr:has(mark) .row-name")) == ["1 July"] and bo.address() == "/"
+  bo.click("Back to the village")
+  expect bo.is_visible("Friday 5 July") and bo.is_visible("Playing against the Verger")
+  expect all_stored(bo) == before
 }
 
 test "a reply is compared with the summer whose ending is still showing" {
-  tab = open_saved(finished_game(326, 10113, anns_plan))
+  tab = open_saved(finished_game(anns_deal, bos_plan))
   tab.visit(link_from("Zoë", "A".repeat(28)))
   expect tab.texts(css("dialog h2")) == ["You beat Zoë, 31 to 30"]
   tab.press("escape")
@@ -117,7 +116,7 @@ test "a link that's cut short or garbled is broken, and changes nothing" {
 
 test "a link with a blank name is from a friend, and can be played by keyboard alone" {
   set_time_limit(120s)
-  link = make_link(open_saved(finished_game(326, 10113, anns_plan), browser: "ann"), "  ")
+  link = make_link(open_saved(finished_game(anns_deal, bos_plan), browser: "bo"), "  ")
   tab = open_tab(link)
   expect tab.is_visible("A friend challenges you to their summer") and tab.is_focused("Take it on")
   tab.press("enter")

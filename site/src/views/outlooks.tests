@@ -1,5 +1,5 @@
 import test_tabs { css }
-import ../helpers { accepted, open_game }
+import ../helpers { accepted, deal_of, open_game }
 import ../rules/almanac { Almanac }
 import ../rules/game { Game }
 import ../rules/weather { Choice }
@@ -68,7 +68,7 @@ test "all summer, each row of the forecast is the one for its choice" {
 test "two different decks look the same until a card tells them apart" {
   // Shuffles 1 and 3 begin with the same seven cards, and differ at the eighth.
   screens = [1, 3].map(shuffle_seed => {
-    tab = open_game(choices: accepted(6), shuffle_seed: shuffle_seed)
+    tab = open_game(choices: accepted(6), deal: deal_of(1, shuffle_seed))
     var seen = List<List<Text>>()
     for step in ["Turn a card", "Umbrella up", "Turn a card"] {
       tab.click(step)

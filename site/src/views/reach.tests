@@ -1,7 +1,7 @@
 // Where the choices end up after the deck has been tapped.
 import json
 import test_tabs { BoundingBox, BrowserTab, css, open_blank_tab, wait }
-import ../helpers { easy_game, easy_link }
+import ../helpers { anns_link, game_against_ann }
 
 with test_tabs
 
@@ -27,7 +27,7 @@ fn scroll_to(tab: BrowserTab, selector: Str, y: F64) {
 test "tapping the deck's words again chooses nothing" {
   set_time_limit(120s)
   (width, height) = each((375, 553), (360, 560), (320, 454), (667, 331))
-  tab = open_phone(easy_link, width, height)
+  tab = open_phone(anns_link, width, height)
   tab.tap("Take it on")
 
   // The page is at its top, unless that would hide the deck.
@@ -47,7 +47,7 @@ test "tapping the deck's words again chooses nothing" {
 test "wherever the deck is tapped, both choices come into view, and neither near the finger" {
   set_time_limit(300s)
   (width, height) = each((375, 553), (360, 560), (320, 454), (667, 331), (1280, 450))
-  game = json.encode(easy_game(each(0, 27)))
+  game = json.encode(game_against_ann(each(0, 27)))
   tab = open_phone("/", width, height)
   for down_window in [0.05, 0.45, 0.65, 0.8, 0.98] {
     for down_deck in [0.03, 0.97] {

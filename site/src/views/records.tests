@@ -1,6 +1,6 @@
 import json
 import test_tabs { css }
-import ../helpers { accepted, open_game }
+import ../helpers { accepted, close_deal, open_game }
 import ../record_book { RecordBook }
 
 with test_tabs
@@ -58,7 +58,7 @@ test "whenever storage is full, a summer that can't be gone back to is recorded 
 
 test "a new line has the rival's hearts, and one from before there were rivals is left blank" {
   set_time_limit(120s)
-  tab = open_game(choices: accepted(28), almanac_seed: 411, shuffle_seed: 12748)
+  tab = open_game(choices: accepted(28), deal: close_deal)
   tab.store(
     :local,
     "records",
