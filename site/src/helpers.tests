@@ -1,11 +1,11 @@
 // What the tests share: some deals and friends, and ways to open, play and read the page.
 import json
-import test_tabs { BrowserTab, open_blank_tab }
-import ./record_book { RecordBook }
+import test_tabs { BrowserTab, css, open_blank_tab }
+import ./record_book { PastSummer, RecordBook }
 import ./rules/challenge { Challenge }
+import ./rules/past { Past }
 import ./rules/rival { Deal, Friend }
 import ./rules/saved_game { Move, SavedGame }
-import ./rules/summer { Summer }
 import ./rules/weather { Choice }
 
 pub fn deal_of(almanac_seed: Int, shuffle_seed: Int) -> Deal { Deal { almanac_seed, shuffle_seed } }
@@ -37,6 +37,21 @@ pub const vergers_plan = "AAAAUUAAAUAAAAUAAUAUAAAUUAAA"
 pub const ann = friend_who_chose("Ann", anns_plan)
 pub const anns_link = "/#5800a74ef59c43ebd738df862dd47b05487017be654ddd3444afb94c"
 pub const bos_link = "/#5800a74ef59c43ebd738df862dd47b0548769d890c4edcff2157b2"
+
+// What's noted of a deal, and what's in the book, once Ann's challenge has been played as she did.
+pub const all_accepted = Past.finished(accepted(28))
+
+pub const usual_line = PastSummer {
+  number: 1,
+  hearts: 30,
+  failed_crops: 1,
+  storm: "The Downpour of 26 July",
+  storm_units: 4,
+  against: "Ann, 30",
+  id: "5800a74ef59c43ebd738df862dd47b05487017be65818c5e1e",
+}
+
+pub const already_seen = "You've already seen this summer's cards"
 
 pub fn accepted(days: Int) -> List<Choice> { List.filled(days, Choice.accept) }
 pub fn refused(days: Int) -> List<Choice> { List.filled(days, Choice.umbrella) }
@@ -72,6 +87,9 @@ pub fn game_against_ann(days: Int) -> SavedGame {
   SavedGame { ..game_on(anns_deal, accepted(days)), friend: ann }
 }
 
+// What another tab saves when it starts a new summer, and plays its first day.
+pub const newer_game = game_on(deal_of(7, 8), accepted(1))
+
 pub fn open_game(choices: [Choice] = [], deal: Deal = usual_deal) -> BrowserTab {
   open_saved(game_on(deal, choices))
 }
@@ -90,27 +108,20 @@ pub fn play_days(tab: BrowserTab, plan: Str) {
   }
 }
 
+// Reads the card chip that's inside an element. S is sunshine, H a scorcher and a number rain.
+pub fn chip_in(tab: BrowserTab, selector: Str) -> Text {
+  label = tab.name_of(css("{selector} .card-chip"))
+  label.replace("Sunshine", "S").replace("Scorcher", "H").replace("Rain ", "")
+}
+
+pub fn saved_in(tab: BrowserTab) -> SavedGame {
+  json.decode<SavedGame>(tab.stored(:local, "game") else panic("nothing is saved"))
+}
+
+pub fn stored_lines(tab: BrowserTab) -> List<PastSummer> {
+  json.decode<RecordBook>(tab.stored(:local, "records") else `{}`).summers
+}
+
 pub fn all_stored(tab: BrowserTab) -> List<(Text, Text?)> {
   tab.stored_keys(:local).map(key => (key, tab.stored(:local, key)))
-}
-
-// The number, hearts and rival of each line in the stored record book.
-pub fn stored_lines(tab: BrowserTab) -> List<(Int, Int, Text)> {
-  book = json.decode<RecordBook>(tab.stored(:local, "records") else `{}`)
-  book.summers.map(line => (line.number, line.hearts, line.against))
-}
-
-pub fn choices_of(summer: Summer) -> Text {
-  summer.diary.map(day => if day.choice == :accept { "A" } else { "U" }).join("")
-}
-
-// S is sunshine, H a scorcher and a number rain, with a comma between the weeks.
-pub fn cards_of(summer: Summer) -> Text {
-  cards: List<Text> = summer.diary.map(day => match day.card {
-    :sun => "S"
-    :scorcher => "H"
-    :rain(units) => "{units}"
-  })
-
-  cards.chunks(7).map(week => week.join(" ")).join(", ")
 }

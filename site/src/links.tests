@@ -3,19 +3,13 @@ import json
 import random
 import test_tabs { BrowserTab, css, open_tab }
 import ./helpers {
-  accepted, anns_deal, anns_deal_key, anns_link, bos_plan, deal_of, finished_game, game_against_ann,
-  link_from, open_game, open_saved, play_days,
+  accepted, already_seen, anns_deal, anns_deal_key, anns_link, bos_plan, deal_of, finished_game,
+  game_against_ann, link_from, newer_game, open_game, open_saved, play_days, saved_in,
 }
 import ./rules/rival { Deal }
 import ./rules/saved_game { Move, SavedGame }
 
 with test_tabs
-
-const already_seen = "You've already seen this summer's cards"
-
-fn saved_in(tab: BrowserTab) -> SavedGame {
-  json.decode<SavedGame>(tab.stored(:local, "game") else panic("nothing is saved"))
-}
 
 test "tabs share the rival" {
   first = open_game()
@@ -24,21 +18,20 @@ test "tabs share the rival" {
 }
 
 test "in a tab that has fallen behind, taking a challenge on only brings it up to date" {
-  newer = SavedGame { almanac_seed: 7, shuffle_seed: 8, moves: [:turn, :accept] }
   days = each(0, 3)
   tab = open_game(choices: accepted(days))
   tab.visit(anns_link)
-  tab.store(:local, "game", json.encode(newer), is_heard: false)
+  tab.store(:local, "game", json.encode(newer_game), is_heard: false)
   tab.click("Take it on")
   if days > 0 { tab.click("Give up") }
-  expect saved_in(tab) == newer and tab.count(css("dialog")) == 0
+  expect saved_in(tab) == newer_game and tab.count(css("dialog")) == 0
   expect tab.count(css(".calendar .past")) == 1 and tab.is_visible("Playing against the Verger")
 }
 
 test "a tab that has fallen behind doesn't take the deal that's being played for one given up" {
   tab = open_game()
-  newer = SavedGame { ..game_against_ann(0), moves: [:turn] }
-  tab.store(:local, "game", json.encode(newer), is_heard: false)
+  begun = SavedGame { ..game_against_ann(0), moves: [:turn] }
+  tab.store(:local, "game", json.encode(begun), is_heard: false)
   tab.store(:local, anns_deal_key, `"seen"`, is_heard: false)
   tab.visit(anns_link)
   expect tab.count(css("dialog")) == 0 and tab.is_visible("Playing against Ann")

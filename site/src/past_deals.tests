@@ -1,7 +1,7 @@
 import test_tabs { BrowserTab }
 import ./helpers {
-  accepted, anns_deal, anns_deal_key, bos_plan, finished_game, friend_who_chose, open_game,
-  open_saved,
+  accepted, all_accepted, anns_deal, anns_deal_key, bos_plan, finished_game, open_game, open_saved,
+  planned,
 }
 
 with test_tabs
@@ -9,8 +9,6 @@ with test_tabs
 fn noted(tab: BrowserTab, key: Str = "deal/1/1") -> Past? {
   json.decode<Past>(try tab.stored(:local, key))
 }
-
-const all_accepted = Past.finished(friend_who_chose("", "A".repeat(28)).plan)
 
 test "a deal is noted at its first card, and not before" {
   tab = open_game()
@@ -30,7 +28,7 @@ test "a deal's choices are noted on its last night, and stay after the next summ
 
 test "a summer that was finished before there were rivals is noted when it's opened" {
   tab = open_saved(finished_game(anns_deal, bos_plan))
-  expect noted(tab, key: anns_deal_key) == Past.finished(friend_who_chose("", bos_plan).plan)
+  expect noted(tab, key: anns_deal_key) == Past.finished(planned(bos_plan))
 }
 
 test "whenever storage is full, a deal is noted by the time that the game is saved" {

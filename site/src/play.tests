@@ -1,13 +1,9 @@
 import json
 import test_tabs { BrowserTab, css, open_tab }
-import ./helpers { accepted, game_on, open_game, usual_deal }
+import ./helpers { accepted, game_on, newer_game, open_game, saved_in, usual_deal }
 import ./rules/saved_game { Move, SavedGame }
 
 with test_tabs
-
-fn saved_in(tab: BrowserTab) -> SavedGame {
-  json.decode<SavedGame>(tab.stored(:local, "game") else panic("nothing is saved"))
-}
 
 test "a reload can't be used to take back a card or a choice" {
   tab = open_game()
@@ -82,24 +78,21 @@ test "a tab that has fallen behind doesn't record a summer that another tab fini
   expect tab.is_visible("Another summer") and tab.stored(:local, "records") is none
 }
 
-// Another tab starts a new summer, and plays its first day.
-const next_summer = SavedGame { almanac_seed: 7, shuffle_seed: 8, moves: [:turn, :accept] }
-
 test "a tab that was left at the tally doesn't throw out the summer that another tab has begun" {
   tab = open_game(choices: accepted(28))
   tab.click("Face the last night")
-  tab.store(:local, "game", json.encode(next_summer), is_heard: false)
+  tab.store(:local, "game", json.encode(newer_game), is_heard: false)
   tab.click("Another summer")
-  expect tab.stored(:local, "game") == json.encode(next_summer)
+  expect tab.stored(:local, "game") == json.encode(newer_game)
   expect tab.count(css(".calendar .past")) == 1
 }
 
 test "giving up on one summer doesn't throw out another that began while the question was open" {
   tab = open_game(choices: accepted(3))
   tab.click("New summer")
-  tab.store(:local, "game", json.encode(next_summer))
+  tab.store(:local, "game", json.encode(newer_game))
   tab.click("Give up")
-  expect tab.stored(:local, "game") == json.encode(next_summer)
+  expect tab.stored(:local, "game") == json.encode(newer_game)
 }
 
 test "whichever button a tab that has fallen behind presses, the newer game stays as it is" {
@@ -113,10 +106,10 @@ test "whichever button a tab that has fallen behind presses, the newer game stay
   button = tab.texts(buttons)[each(0..tab.count(buttons))]
   records = tab.stored(:local, "records")
 
-  tab.store(:local, "game", json.encode(next_summer), is_heard: false)
+  tab.store(:local, "game", json.encode(newer_game), is_heard: false)
   tab.click(css(".page button:enabled", text: button))
   if tab.is_visible("Give up") { tab.click("Give up") }
-  expect tab.stored(:local, "game") == json.encode(next_summer)
+  expect tab.stored(:local, "game") == json.encode(newer_game)
   expect tab.stored(:local, "records") == records
 }
 

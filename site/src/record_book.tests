@@ -2,8 +2,8 @@
 import json
 import test_tabs { BrowserTab, css, open_blank_tab, open_tab }
 import ./helpers {
-  all_stored, ann, anns_deal, anns_deal_key, anns_link, anns_plan, finished_game, friend_who_chose,
-  game_against_ann, stored_lines,
+  all_accepted, all_stored, ann, anns_deal, anns_deal_key, anns_link, anns_plan, finished_game,
+  game_against_ann, stored_lines, usual_line,
 }
 import ./rules/past { Past }
 import ./rules/saved_game { SavedGame }
@@ -26,8 +26,6 @@ fn open_with_room(characters: Int) -> BrowserTab {
 
 fn free_storage(tab: BrowserTab) { tab.store(:local, "x", none) }
 
-const one_line: List<(Int, Int, Text)> = [(1, 30, "Ann, 30")]
-
 test "a summer reaches the book though there was room for its last move and no more" {
   set_time_limit(180s)
   tab = open_with_room(20)
@@ -36,11 +34,11 @@ test "a summer reaches the book though there was room for its last move and no m
   free_storage(tab)
   tab.reload()
   if tab.is_visible("Face the last night") { tab.click("Face the last night") }
-  expect stored_lines(tab) == one_line
+  expect stored_lines(tab) == [usual_line]
   tab.reload()
-  expect stored_lines(tab) == one_line
+  expect stored_lines(tab) == [usual_line]
   for step in ["Another summer", "Turn a card"] { tab.click(step) }
-  expect stored_lines(tab) == one_line
+  expect stored_lines(tab) == [usual_line]
 }
 
 // The room runs out at each of the writes in turn, and the player may go on before it's freed.
@@ -60,17 +58,19 @@ test "whatever room there was, a summer can be gone back to, or else is recorded
     second.click("Face the last night")
   }
 
-  expect stored_lines(second) == one_line
+  expect stored_lines(second) == [usual_line]
   first.click("New summer")
   if first.is_visible("Give up") { first.click("Give up") }
   first.visit("/?loaded=afresh{anns_link[1..]}")
   expect first.texts(css("dialog h2")) == ["You and Ann tied on 30"]
-  expect stored_lines(first) == one_line
+  expect stored_lines(first) == [usual_line]
 }
 
 // Ann's summer, as far as its line was written before there were rivals.
 const old_line =
   `{"number":1,"hearts":30,"failed_crops":1,"storm":"The Downpour of 26 July","storm_units":4`
+
+const early_line = PastSummer { ..usual_line, id: none }
 
 fn open_with_old_book(game: SavedGame, line_end: Str, past: Past?) -> BrowserTab {
   tab = open_blank_tab()
@@ -80,8 +80,6 @@ fn open_with_old_book(game: SavedGame, line_end: Str, past: Past?) -> BrowserTab
   tab.visit("/")
   tab
 }
-
-const all_accepted = Past.finished(friend_who_chose("", "A".repeat(28)).plan)
 
 test "a summer that an earlier version finished and recorded isn't added again" {
   set_time_limit(120s)
@@ -98,11 +96,11 @@ test "nor is one that it recorded without saving the last moves" {
   tab = open_with_old_book(game_against_ann(28), `,"against":"Ann, 30"}`, all_accepted)
   tab.click("Face the last night")
   tab.reload()
-  expect tab.is_visible("You and Ann tied on 30") and stored_lines(tab) == one_line
+  expect tab.is_visible("You and Ann tied on 30") and stored_lines(tab) == [early_line]
 }
 
 test "a summer is added though another has the same figures" {
   tab = open_with_old_book(game_against_ann(28), `,"against":"Ann, 30"}`, Past.seen)
   tab.click("Face the last night")
-  expect stored_lines(tab) == one_line + [(2, 30, "Ann, 30")]
+  expect stored_lines(tab) == [early_line, PastSummer { ..usual_line, number: 2 }]
 }

@@ -2,7 +2,10 @@
 import json
 import random
 import test_tabs { BrowserTab, css, open_tab }
-import ./helpers { anns_deal_key, anns_link, game_against_ann, open_saved, play_days, stored_lines }
+import ./helpers {
+  anns_deal_key, anns_link, game_against_ann, newer_game, open_saved, play_days, saved_in,
+  stored_lines, usual_line,
+}
 import ./rules/past { Past }
 import ./rules/saved_game { Move, SavedGame }
 
@@ -48,7 +51,7 @@ test "a tab drops its unsaved moves when another moves, and then saves as usual"
   first.click("Another summer")
   play_days(first, "A".repeat(20))
   first.reload()
-  expect first.is_visible("Saturday 20 July") and stored_lines(first) == [(1, 30, "Ann, 30")]
+  expect first.is_visible("Saturday 20 July") and stored_lines(first) == [usual_line]
 }
 
 test "a summer that another tab has finished is the one that's shown and recorded" {
@@ -60,7 +63,8 @@ test "a summer that another tab has finished is the one that's shown and recorde
   expect shows_by_next_move(first, "You beat Ann, 31 to 30")
   expect rivals_shown(first) == ["Ann, 30"] and rivals_shown(second) == ["Ann, 30"]
   first.reload()
-  expect stored_lines(first) == [(1, 31, "Ann, 30")]
+  expect stored_lines(first).map(line => (line.number, line.hearts, line.against))
+    == [(1, 31, "Ann, 30")]
 }
 
 test "unsaved moves are saved with the next one if another tab has only looked" {
@@ -84,7 +88,7 @@ test "a summer that two tabs finished has one line, and the next two have theirs
 
   first.reload()
   lines = stored_lines(first)
-  expect lines.map(line => line.0) == [1, 2, 3] and lines[0] == (1, 30, "Ann, 30")
+  expect lines.map(line => line.number) == [1, 2, 3] and lines[0] == usual_line
 }
 
 test "a summer that only unsaved moves finished leaves no record, but its cards stay seen" {
@@ -96,14 +100,13 @@ test "a summer that only unsaved moves finished leaves no record, but its cards 
   tab.set_storage_full(false)
 
   // The tab is frozen, and doesn't hear that another has given up on this deal.
-  newer = SavedGame { almanac_seed: 7, shuffle_seed: 8, moves: [:turn, :accept] }
-  tab.store(:local, "game", json.encode(newer), is_heard: false)
+  tab.store(:local, "game", json.encode(newer_game), is_heard: false)
   if each(true, false) { tab.press("t") } else { tab.click("Another summer") }
-  expect tab.is_visible("Monday 1 July") and tab.stored(:local, "game") == json.encode(newer)
+  expect tab.is_visible("Monday 1 July") and tab.stored(:local, "game") == json.encode(newer_game)
   tab.press("t")
   expect tab.is_visible("Tuesday 2 July") and stored_lines(tab).is_empty()
   expect tab.stored(:local, "game")
-    == json.encode(SavedGame { ..newer, moves: [:turn, :accept, :turn] })
+    == json.encode(SavedGame { ..newer_game, moves: [:turn, :accept, :turn] })
   tab.visit(anns_link)
   expect tab.is_visible("You've already seen this summer's cards")
 }
@@ -190,7 +193,7 @@ test "whatever the tabs and reloads, the saved game wins, and a move is saved if
       }
 
       expect shows(tab, now)
-      expect json.decode<SavedGame>(tab.stored(:local, "game") else "").moves == saved.moves
+      expect saved_in(tab).moves == saved.moves
       expect stored_lines(tab).size == saved.finished
       past = json.decode<Past>(tab.stored(:local, anns_deal_key) else "")
       expect (past is :finished(_)) == (saved.finished > 0)

@@ -5,6 +5,7 @@
 // one of these tests fails, it's the change that's wrong. If the page's markup changes, mend only
 // the functions that read it.
 import test_tabs { BrowserTab, css, open_blank_tab }
+import ../helpers { chip_in, play_days }
 
 with test_tabs
 
@@ -22,18 +23,13 @@ fn open_save(stored: Str) -> BrowserTab {
 
 // Cards that haven't been turned, and where refused rain has landed, show only as the game goes on.
 fn play_to_end(tab: BrowserTab, plan: Str) {
-  for letter in plan.lower_ascii().chars {
-    tab.press("t")
-    tab.press("{letter}")
-  }
-
+  play_days(tab, plan)
   tab.click("Face the last night")
 }
 
 // S is sunshine, H a scorcher and a number rain. A card that met the umbrella is in brackets.
 fn card_on(tab: BrowserTab, day: Int) -> Text {
-  label = tab.name_of(css(".day-{day} .card-chip"))
-  card = label.replace("Sunshine", "S").replace("Scorcher", "H").replace("Rain ", "")
+  card = chip_in(tab, ".day-{day}")
   if tab.count(css(".day-{day} .sheltered")) > 0 { "({card})" } else { card }
 }
 

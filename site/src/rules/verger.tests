@@ -1,6 +1,21 @@
 import ./rival { Deal }
 import ./saved_game { Move, SavedGame }
-import ../helpers { anns_deal, cards_of, choices_of, close_deal, deal_of, finished_game }
+import ../helpers { anns_deal, close_deal, deal_of, finished_game }
+
+fn choices_of(summer: Summer) -> Text {
+  summer.diary.map(day => if day.choice == :accept { "A" } else { "U" }).join("")
+}
+
+// S is sunshine, H a scorcher and a number rain, with a comma between the weeks.
+fn cards_of(summer: Summer) -> Text {
+  cards: List<Text> = summer.diary.map(day => match day.card {
+    :sun => "S"
+    :scorcher => "H"
+    :rain(units) => "{units}"
+  })
+
+  cards.chunks(7).map(week => week.join(" ")).join(", ")
+}
 
 fn vergers_summer(deal: Deal) -> Summer {
   game = finished_game(deal, "A".repeat(28))

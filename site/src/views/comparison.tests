@@ -1,5 +1,7 @@
 import test_tabs { BrowserTab, css }
-import ../helpers { anns_deal, bos_plan, close_deal, finished_game, friend_who_chose, open_saved }
+import ../helpers {
+  anns_deal, bos_plan, chip_in, close_deal, finished_game, friend_who_chose, open_saved,
+}
 import ../rules/saved_game { SavedGame }
 
 with test_tabs
@@ -18,8 +20,7 @@ fn entry(tab: BrowserTab, row: Int, column: Int) -> List<Text> {
 }
 
 fn cards(tab: BrowserTab, column: Int) -> Text {
-  labels = List.filled_by(28, day => tab.name_of(css("{cell(day + 1, column)} .card-chip")))
-  labels.join(" ").replace("Sunshine", "S").replace("Scorcher", "H").replace("Rain ", "")
+  List.filled_by(28, day => chip_in(tab, cell(day + 1, column))).join(" ")
 }
 
 fn choices(tab: BrowserTab, column: Int) -> Text {

@@ -1,15 +1,11 @@
 // Challenge links, from one browser to another.
-import json
 import test_tabs { BrowserTab, css, open_tab }
 import ../helpers {
-  accepted, all_stored, anns_deal, anns_link, bos_link, bos_plan, finished_game, link_from,
-  open_game, open_saved, play_days, vergers_plan,
+  accepted, all_stored, already_seen, anns_deal, anns_link, bos_link, bos_plan, chip_in,
+  finished_game, link_from, open_game, open_saved, play_days, stored_lines, vergers_plan,
 }
-import ../record_book { RecordBook }
 
 with test_tabs
-
-const already_seen = "You've already seen this summer's cards"
 
 fn make_link(tab: BrowserTab, name: Str) -> Text {
   tab.click("Challenge a friend")
@@ -17,10 +13,6 @@ fn make_link(tab: BrowserTab, name: Str) -> Text {
   link = tab.value("Link")
   tab.click("Back to the village")
   "/#{link.cut('#').1 else panic("the link has no code")}"
-}
-
-fn rivals_in_book(tab: BrowserTab) -> List<Text> {
-  json.decode<RecordBook>(tab.stored(:local, "records") else `{}`).summers.map(it => it.against)
 }
 
 test "declining either question changes nothing, and a reload asks nothing" {
@@ -56,10 +48,10 @@ test "a challenge goes to a second browser, is played there, and comes back as a
   expect zoe.is_visible("Wednesday 10 July") and zoe.is_visible("Playing against Bo")
   play_days(zoe, "A".repeat(18))
   zoe.click("Face the last night")
-  cards = List.filled_by(28, day => zoe.name_of(css(".day-{day + 1} .card-chip"))).join(" ")
-  expect cards.replace("Sunshine", "S").replace("Scorcher", "H").replace("Rain ", "")
+  expect List.filled_by(28, day => chip_in(zoe, ".day-{day + 1}")).join(" ")
     == "2 S S S 2 1 1 1 S H H 3 S 2 S 3 S 2 2 1 S 2 S S 1 4 1 H"
-  expect zoe.is_visible("Bo beat you, 31 to 30") and rivals_in_book(zoe) == ["Bo, 31"]
+  expect zoe.is_visible("Bo beat you, 31 to 30")
+  expect stored_lines(zoe).map(line => line.against) == ["Bo, 31"]
   reply = make_link(zoe, "<b>Zoë</b> & co")
   zoe.click("Same calendar, reshuffled")
   expect zoe.is_visible("Playing against the Verger")
@@ -123,5 +115,6 @@ test "a link with a blank name is from a friend, and can be played by keyboard a
   expect tab.is_visible("Playing against a friend") and tab.is_focused("Turn a card")
   play_days(tab, vergers_plan)
   tab.press("t")
-  expect tab.is_visible("You beat a friend, 51 to 31") and rivals_in_book(tab) == ["a friend, 31"]
+  expect tab.is_visible("You beat a friend, 51 to 31")
+  expect stored_lines(tab).map(line => line.against) == ["a friend, 31"]
 }

@@ -1,6 +1,6 @@
 import json
 import test_tabs { css }
-import ../helpers { accepted, close_deal, open_game }
+import ../helpers { accepted, close_deal, open_game, stored_lines }
 import ../record_book { RecordBook }
 
 with test_tabs
@@ -46,8 +46,7 @@ test "whenever storage is full, a summer that can't be gone back to is recorded 
   for step in ["Face the last night", "Another summer", "Turn a card"] {
     tab.set_storage_full(each(false, true))
     tab.click(step)
-    book = json.decode<RecordBook>(tab.stored(:local, "records") else `{}`)
-    hearts = book.summers.map(summer => summer.hearts)
+    hearts = stored_lines(tab).map(line => line.hearts)
     if tab.stored(:local, "game") == unfinished {
       expect hearts.is_empty()
     } else {
