@@ -118,6 +118,10 @@ pub fn saved_in(tab: BrowserTab) -> SavedGame {
   json.decode<SavedGame>(tab.stored(:local, "game") else panic("nothing is saved"))
 }
 
+pub fn noted_in(tab: BrowserTab, key: Str = "deal/1/1") -> Past? {
+  json.decode<Past>(try tab.stored(:local, key))
+}
+
 pub fn stored_lines(tab: BrowserTab) -> List<PastSummer> {
   json.decode<RecordBook>(tab.stored(:local, "records") else `{}`).summers
 }

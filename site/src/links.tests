@@ -1,13 +1,13 @@
 // Challenge links in a browser that has several tabs, a long history, or trouble with its storage.
 import json
 import random
-import test_tabs { BrowserTab, css, open_tab }
+import test_tabs { css, open_tab }
 import ./helpers {
   accepted, already_seen, anns_deal, anns_deal_key, anns_link, bos_plan, deal_of, finished_game,
-  game_against_ann, link_from, newer_game, open_game, open_saved, play_days, saved_in,
+  game_against_ann, link_from, newer_game, open_game, open_saved, saved_in,
 }
 import ./rules/rival { Deal }
-import ./rules/saved_game { Move, SavedGame }
+import ./rules/saved_game { SavedGame }
 
 with test_tabs
 
@@ -56,37 +56,20 @@ test "an offer that was left open can't start a deal that another tab has played
   expect not waiting.is_visible("Give up")
 }
 
-test "a challenge can be taken on and played while storage is full" {
-  tab = open_game()
-  tab.set_storage_full(true)
-  tab.visit(anns_link)
-  tab.click("Take it on")
-  play_days(tab, "AA")
-  tab.visit(anns_link)
-  expect tab.is_visible("Tuesday 2 July") and tab.is_visible("Playing against Ann")
-  for step in ["New summer", "Give up"] { tab.click(step) }
-  tab.visit(anns_link)
-  expect tab.is_visible(already_seen)
-}
-
-type Mishap = save_cleared | save_damaged | note_damaged | storage_full
+type Mishap = save_cleared | save_damaged | note_damaged
 
 test "a deal that has been seen stays seen, whatever happens to the save" {
   mishap = Mishap.all[each(0..Mishap.all.size)]
   tab = open_tab(anns_link)
   tab.click("Take it on")
-  tab.set_storage_full(mishap == :storage_full)
   tab.press("t")
   match mishap {
     :save_cleared => tab.store(:local, "game", none)
     :save_damaged => tab.store(:local, "game", "soggy")
-    :note_damaged | :storage_full => for step in ["New summer", "Give up"] { tab.click(step) }
-  }
-
-  if mishap == :note_damaged { tab.store(:local, anns_deal_key, "soggy") }
-  if mishap == :storage_full {
-    tab.set_storage_full(false)
-    tab.press("t")
+    :note_damaged => {
+      for step in ["New summer", "Give up"] { tab.click(step) }
+      tab.store(:local, anns_deal_key, "soggy")
+    }
   }
 
   tab.visit("/?loaded=afresh{anns_link[1..]}")

@@ -38,22 +38,6 @@ test "a tab that's open keeps its game when the save is damaged, and mends it" {
   expect saved_in(tab) == SavedGame { ..game_on(usual_deal), moves: [:turn, :accept, :turn] }
 }
 
-test "the game goes on when it can't be saved" {
-  tab = open_game()
-  tab.set_storage_full(true)
-  tab.click("Turn a card")
-  tab.click("Umbrella up")
-  expect tab.texts(css(".score b")) == ["3"]
-}
-
-test "a first visit keeps its calendar when it has never been saved" {
-  tab = open_tab("/")
-  tab.set_storage_full(true)
-  calendar = tab.texts(css(".calendar .name"))
-  for key in ["a", "t", "a", "t", "u"] { tab.press(key) }
-  expect tab.texts(css(".calendar .name")) == calendar and tab.count(css(".calendar .past")) == 2
-}
-
 // Another tab makes these moves while this one is frozen, and so doesn't hear of them.
 fn play_unheard(tab: BrowserTab, moves: [Move]) {
   var newest = saved_in(tab)

@@ -1,6 +1,6 @@
 import json
 import test_tabs { css }
-import ../helpers { accepted, close_deal, open_game, stored_lines }
+import ../helpers { accepted, close_deal, open_game }
 import ../record_book { RecordBook }
 
 with test_tabs
@@ -25,34 +25,6 @@ test "each summer is recorded once, however many tabs are open, with the best fi
     "2", "30", "4", "The Last Night Downpour", "5", "the Verger, 47",
     "1", "29", "4", "The Picnic Downpour", "4", "the Verger, 47",
   ]
-}
-
-test "a summer that was finished while storage was full is recorded once there's room" {
-  set_time_limit(180s)
-  tab = open_game(choices: accepted(28))
-  tab.set_storage_full(true)
-  tab.click("Face the last night")
-  tab.set_storage_full(false)
-  tab.click("Another summer")
-  tab.reload()
-  tab.click("Record book")
-  expect tab.count(css("tbody tr"), showing: "The Picnic Downpour") == 1
-}
-
-test "whenever storage is full, a summer that can't be gone back to is recorded just once" {
-  set_time_limit(120s)
-  tab = open_game(choices: accepted(28))
-  unfinished = tab.stored(:local, "game")
-  for step in ["Face the last night", "Another summer", "Turn a card"] {
-    tab.set_storage_full(each(false, true))
-    tab.click(step)
-    hearts = stored_lines(tab).map(line => line.hearts)
-    if tab.stored(:local, "game") == unfinished {
-      expect hearts.is_empty()
-    } else {
-      expect hearts == [29]
-    }
-  }
 }
 
 test "a new line has the rival's hearts, and one from before there were rivals is left blank" {

@@ -1,15 +1,158 @@
-// A tab that has moves which couldn't be saved, and what becomes of them when there's room again.
+// What the page does while storage is full or nearly so, and when there's room again.
 import json
 import random
-import test_tabs { BrowserTab, css, open_tab }
-import ./helpers {
-  anns_deal_key, anns_link, game_against_ann, newer_game, open_saved, play_days, saved_in,
-  stored_lines, usual_line,
+import test_tabs { BrowserTab, css, open_blank_tab, open_tab }
+import ../helpers {
+  accepted, all_accepted, all_stored, already_seen, anns_deal_key, anns_link, game_against_ann,
+  newer_game, noted_in, open_game, open_saved, play_days, saved_in, stored_lines, usual_line,
 }
-import ./rules/past { Past }
-import ./rules/saved_game { Move, SavedGame }
+import ../rules/past { Past }
+import ../rules/saved_game { Move, SavedGame }
 
 with test_tabs
+
+// ## Playing on
+
+test "the game goes on when it can't be saved" {
+  tab = open_game()
+  tab.set_storage_full(true)
+  tab.click("Turn a card")
+  tab.click("Umbrella up")
+  expect tab.texts(css(".score b")) == ["3"]
+}
+
+test "a first visit keeps its calendar when it has never been saved" {
+  tab = open_tab("/")
+  tab.set_storage_full(true)
+  calendar = tab.texts(css(".calendar .name"))
+  for key in ["a", "t", "a", "t", "u"] { tab.press(key) }
+  expect tab.texts(css(".calendar .name")) == calendar and tab.count(css(".calendar .past")) == 2
+}
+
+test "a challenge can be taken on and played while storage is full" {
+  tab = open_game()
+  tab.set_storage_full(true)
+  tab.visit(anns_link)
+  tab.click("Take it on")
+  play_days(tab, "AA")
+  tab.visit(anns_link)
+  expect tab.is_visible("Tuesday 2 July") and tab.is_visible("Playing against Ann")
+  for step in ["New summer", "Give up"] { tab.click(step) }
+  tab.visit(anns_link)
+  expect tab.is_visible(already_seen)
+}
+
+test "a deal that was seen and given up while storage was full stays seen" {
+  tab = open_tab(anns_link)
+  tab.click("Take it on")
+  tab.set_storage_full(true)
+  tab.press("t")
+  for step in ["New summer", "Give up"] { tab.click(step) }
+  tab.set_storage_full(false)
+  tab.press("t")
+  tab.visit("/?loaded=afresh{anns_link[1..]}")
+  expect tab.is_visible(already_seen)
+}
+
+// ## A finished summer's way into the record book
+
+test "a summer that was finished while storage was full is recorded once there's room" {
+  set_time_limit(180s)
+  tab = open_game(choices: accepted(28))
+  tab.set_storage_full(true)
+  tab.click("Face the last night")
+  tab.set_storage_full(false)
+  tab.click("Another summer")
+  tab.reload()
+  tab.click("Record book")
+  expect tab.count(css("tbody tr"), showing: "The Picnic Downpour") == 1
+}
+
+test "whenever storage is full, a summer that can't be gone back to is recorded just once" {
+  set_time_limit(120s)
+  tab = open_game(choices: accepted(28))
+  unfinished = tab.stored(:local, "game")
+  for step in ["Face the last night", "Another summer", "Turn a card"] {
+    tab.set_storage_full(each(false, true))
+    tab.click(step)
+    hearts = stored_lines(tab).map(line => line.hearts)
+    if tab.stored(:local, "game") == unfinished {
+      expect hearts.is_empty()
+    } else {
+      expect hearts == [29]
+    }
+  }
+}
+
+test "whenever storage is full, a deal is noted by the time that the game is saved" {
+  set_time_limit(120s)
+  tab = open_game(choices: accepted(28))
+  unfinished = tab.stored(:local, "game")
+  for step in ["Face the last night", "Another summer", "Turn a card"] {
+    tab.set_storage_full(each(false, true))
+    tab.click(step)
+    expect noted_in(tab)
+      == if tab.stored(:local, "game") == unfinished { Past.seen } else { all_accepted }
+  }
+}
+
+// Chromium keeps this many characters for a site, counting the keys.
+const storage_size = 5 * 1024 * 1024
+
+// Opens Ann's deal before its last night, with room to store this many more characters.
+fn open_with_room(characters: Int) -> BrowserTab {
+  tab = open_blank_tab()
+  tab.store(:local, "game", json.encode(game_against_ann(28)))
+  tab.store(:local, anns_deal_key, `"seen"`)
+  used = all_stored(tab).sum(((key, text)) => key.size + (text else "").size)
+  tab.store(:local, "x", "x".repeat(storage_size - used - "x".size - characters))
+  tab.visit("/")
+  tab
+}
+
+fn free_storage(tab: BrowserTab) { tab.store(:local, "x", none) }
+
+test "a summer reaches the book though there was room for its last move and no more" {
+  set_time_limit(180s)
+  tab = open_with_room(20)
+  tab.click("Face the last night")
+  expect tab.is_visible("Your changes couldn't be saved on this device.")
+  free_storage(tab)
+  tab.reload()
+  if tab.is_visible("Face the last night") { tab.click("Face the last night") }
+  expect stored_lines(tab) == [usual_line]
+  tab.reload()
+  expect stored_lines(tab) == [usual_line]
+  for step in ["Another summer", "Turn a card"] { tab.click(step) }
+  expect stored_lines(tab) == [usual_line]
+}
+
+// The room runs out at each of the writes in turn, and the player may go on before it's freed.
+test "whatever room there was, a summer can be gone back to, or else is recorded just once" {
+  set_time_limit(300s)
+  first = open_with_room(each(0, 100, 250, 400, 700, 850, 1000, 1150))
+  first.click("Face the last night")
+  if each(false, true) {
+    for step in ["Another summer", "Turn a card"] { first.click(step) }
+  }
+
+  first.reload()
+  free_storage(first)
+  second = open_tab("/")
+  if second.is_visible("Face the last night") {
+    expect stored_lines(second).is_empty()
+    second.click("Face the last night")
+  }
+
+  expect stored_lines(second) == [usual_line]
+  first.click("New summer")
+  if first.is_visible("Give up") { first.click("Give up") }
+  first.visit("/?loaded=afresh{anns_link[1..]}")
+  expect first.texts(css("dialog h2")) == ["You and Ann tied on 30"]
+  expect stored_lines(first) == [usual_line]
+}
+
+// ## Unsaved moves, and other tabs
 
 // Takes on Ann's link and accepts these many cards, and then some more while storage is full.
 fn open_with_unsaved(saved_days: Int, unsaved_days: Int) -> BrowserTab {
@@ -195,7 +338,7 @@ test "whatever the tabs and reloads, the saved game wins, and a move is saved if
       expect shows(tab, now)
       expect saved_in(tab).moves == saved.moves
       expect stored_lines(tab).size == saved.finished
-      past = json.decode<Past>(tab.stored(:local, anns_deal_key) else "")
+      past = noted_in(tab, key: anns_deal_key) else panic("the deal isn't noted")
       expect (past is :finished(_)) == (saved.finished > 0)
     }
   }
