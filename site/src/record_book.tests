@@ -1,4 +1,4 @@
-// A summer's way into the record book, when storage has room for only some of what's written.
+// A summer's way into the record book.
 import json
 import test_tabs { BrowserTab, open_blank_tab }
 import ./helpers {
