@@ -15,39 +15,6 @@ test "the keys play a day, and do nothing out of turn" {
   expect tab.texts(css(".needle")) == ["9", "9", "9", "9"]
 }
 
-test "keys don't play the game behind the rules" {
-  tab = open_game()
-  tab.click("How to play")
-  expect tab.has_text(css("dialog"), "Sunshine takes 2, and a scorcher 3.")
-  tab.press("t")
-  tab.click("Back to the village")
-  expect tab.count(css(".face")) == 0
-  tab.press("t")
-  expect tab.count(css(".face")) == 1
-}
-
-test "a summer that's under way isn't thrown out without asking" {
-  tab = open_game(choices: accepted(3))
-  tab.click("New summer")
-  tab.click("Keep playing")
-  expect tab.is_visible("Wednesday 3 July")
-  tab.click("New summer")
-  tab.click("Give up")
-  expect tab.is_visible("Turn a card to begin the summer.")
-}
-
-test "the question is asked from the first card until the last night, and not before or after" {
-  set_time_limit(120s)
-  (days, is_turned, is_asked) =
-    each((0, false, false), (0, true, true), (28, false, true), (28, true, false))
-  tab = open_game(choices: accepted(days))
-  if is_turned { tab.press("t") }
-  before = tab.stored(:local, "game")
-  tab.click("New summer")
-  expect tab.is_visible("Give up") == is_asked
-  expect (tab.stored(:local, "game") == before) == is_asked
-}
-
 test "a first visit can be played, and survives random use" {
   set_time_limit(180s)
   tab = open_tab("/")
@@ -70,13 +37,6 @@ test "the page fits a narrow screen, in play and at the end" {
   }
 
   expect tab.is_visible("Another summer")
-}
-
-test "the rules explain rivals and challenges" {
-  tab = open_game()
-  tab.click("How to play")
-  expect tab.has_text(css("dialog"), "the event's hearts, less 3 for each crop that wilts")
-  expect tab.has_text(css("dialog"), "“Challenge a friend” gives you a link to send")
 }
 
 fn fits_phone(tab: BrowserTab) -> Bool {

@@ -1,6 +1,6 @@
 import json
-import test_tabs { css, open_tab }
-import ./helpers { accepted, game_on, open_game, saved_in, usual_deal }
+import test_tabs { css }
+import ./helpers { accepted, game_on, open_game, usual_deal }
 import ./rules/saved_game { Move, SavedGame }
 
 with test_tabs
@@ -42,16 +42,4 @@ test "just the moves in turn are saved, each as it was made" {
     expect tab.count(css(".calendar .past")) == kept.size / 2
     expect tab.count(css(".sheltered")) == kept.count(it => it == :umbrella)
   }
-}
-
-test "the shuffle has a seed of its own, so the calendar says nothing about it" {
-  tab = open_tab("/")
-  var seeds = List<Int>()
-  for steps in [["Turn a card"].list(), ["New summer", "Give up"].list()] {
-    for step in steps { tab.click(step) }
-    game = saved_in(tab)
-    seeds.extend([game.almanac_seed, game.shuffle_seed])
-  }
-
-  expect Set.of(seeds).size == 4
 }

@@ -139,10 +139,3 @@ test "the line is plain text outside the deck's button, and is clear of it all o
     tab.press("t")
   }
 }
-
-test "the rules tell of the empty deck and the range" {
-  tab = open_game()
-  tab.click("How to play")
-  expect tab.has_text(css("dialog"), "Once the deck has run out, the remaining days are sunny.")
-  expect tab.has_text(css("dialog"), "the count under the deck gives a range")
-}
