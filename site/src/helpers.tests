@@ -1,6 +1,6 @@
 // What the tests share: some deals and friends, and ways to open, play and read the page.
 import json
-import test_tabs { BrowserTab, css, open_blank_tab }
+import test_tabs { BrowserTab, css, open_blank_tab, open_tab }
 import ./record_book { PastSummer, RecordBook }
 import ./rules/challenge { Challenge }
 import ./rules/past { Past }
@@ -51,6 +51,9 @@ pub const usual_line = PastSummer {
   id: "5800a74ef59c43ebd738df862dd47b05487017be65818c5e1e",
 }
 
+pub const usual_row = "1 | 30 | 1 | The Downpour of 26 July | 4 | Ann, 30"
+
+pub const empty_book = "Finish a summer, and it will be written here, storm and all."
 pub const already_seen = "You've already seen this summer's cards"
 
 pub fn accepted(days: Int) -> List<Choice> { List.filled(days, Choice.accept) }
@@ -108,6 +111,14 @@ pub fn play_days(tab: BrowserTab, plan: Str) {
   }
 }
 
+// Takes on the challenge in a fresh browser, and accepts these many cards.
+pub fn take_on(link: Str, days: Int) -> BrowserTab {
+  tab = open_tab(link)
+  tab.click("Take it on")
+  play_days(tab, "A".repeat(days))
+  tab
+}
+
 // Reads the card chip that's inside an element. S is sunshine, H a scorcher and a number rain.
 pub fn chip_in(tab: BrowserTab, selector: Str) -> Text {
   label = tab.name_of(css("{selector} .card-chip"))
@@ -124,6 +135,14 @@ pub fn noted_in(tab: BrowserTab, key: Str = "deal/1/1") -> Past? {
 
 pub fn stored_lines(tab: BrowserTab) -> List<PastSummer> {
   json.decode<RecordBook>(tab.stored(:local, "records") else `{}`).summers
+}
+
+// Opens the record book, reads its rows and closes it.
+pub fn shown_rows(tab: BrowserTab) -> List<Text> {
+  tab.click("Record book")
+  cells = tab.texts(css("tbody :is(td, th)")).filter(cell => cell != "")
+  tab.click("Back to the village")
+  cells.chunks(6).map(row => row.join(" | "))
 }
 
 pub fn all_stored(tab: BrowserTab) -> List<(Text, Text?)> {

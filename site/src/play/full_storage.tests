@@ -3,10 +3,12 @@ import json
 import random
 import test_tabs { BrowserTab, css, open_blank_tab, open_tab }
 import ../helpers {
-  accepted, all_accepted, all_stored, already_seen, anns_deal_key, anns_link, game_against_ann,
-  newer_game, noted_in, open_game, open_saved, play_days, saved_in, stored_lines, usual_line,
+  accepted, all_accepted, all_stored, already_seen, anns_deal_key, anns_link, bos_link,
+  game_against_ann, newer_game, noted_in, open_game, open_saved, play_days, saved_in, shown_rows,
+  stored_lines, take_on, usual_line, usual_row,
 }
 import ../rules/past { Past }
+import ../record_book { PastSummer, RecordBook }
 import ../rules/saved_game { Move, SavedGame }
 
 with test_tabs
@@ -96,30 +98,85 @@ test "whenever storage is full, a deal is noted by the time that the game is sav
   }
 }
 
+// Finishes Ann's challenge and starts another summer, with no room to save either.
+fn open_after_unsaved_summer() -> BrowserTab {
+  tab = take_on(anns_link, 28)
+  tab.set_storage_full(true)
+  for step in ["Face the last night", "Another summer"] { tab.click(step) }
+  tab
+}
+
+test "a link is compared with a summer that's still waiting for room" {
+  set_time_limit(120s)
+  tab = open_after_unsaved_summer()
+  tab.visit(bos_link)
+  expect tab.texts(css("dialog h2")) == ["Bo beat you, 31 to 30"]
+}
+
+test "two summers can wait for room, and are then recorded in order" {
+  set_time_limit(180s)
+  tab = open_after_unsaved_summer()
+  play_days(tab, "A".repeat(28))
+  tab.click("Face the last night")
+  rows = shown_rows(tab).sorted()
+  expect rows.size == 2 and rows[0] == usual_row and rows[1].starts_with("2 | ")
+  tab.set_storage_full(false)
+  tab.click("Another summer")
+  tab.reload()
+  lines = stored_lines(tab)
+  expect lines.map(line => line.number) == [1, 2] and lines[0] == usual_line
+}
+
 // Chromium keeps this many characters for a site, counting the keys.
 const storage_size = 5 * 1024 * 1024
+
+const notice = "Your changes couldn't be saved on this device."
+
+// Fills the storage but for this many characters.
+fn leave_room(tab: BrowserTab, characters: Int) {
+  used = all_stored(tab).sum(((key, text)) => key.size + (text else "").size)
+  tab.store(:local, "x", "x".repeat(storage_size - used - "x".size - characters))
+}
 
 // Opens Ann's deal before its last night, with room to store this many more characters.
 fn open_with_room(characters: Int) -> BrowserTab {
   tab = open_blank_tab()
   tab.store(:local, "game", json.encode(game_against_ann(28)))
   tab.store(:local, anns_deal_key, `"seen"`)
-  used = all_stored(tab).sum(((key, text)) => key.size + (text else "").size)
-  tab.store(:local, "x", "x".repeat(storage_size - used - "x".size - characters))
+  leave_room(tab, characters)
   tab.visit("/")
   tab
 }
 
 fn free_storage(tab: BrowserTab) { tab.store(:local, "x", none) }
 
+const to_file: Str = embed "../old_saves/to_file.json"
+
+// The last move adds 671 characters, since it's saved with a copy of its summer. About 100 more go
+// to a key of Stet's own, which `leave_room` can't see.
 test "a summer reaches the book though there was room for its last move and no more" {
   set_time_limit(180s)
-  tab = open_with_room(20)
+  tab = take_on(anns_link, 28)
+  leave_room(tab, 780)
   tab.click("Face the last night")
-  expect tab.is_visible("Your changes couldn't be saved on this device.")
+  expect not tab.is_visible(notice) and shown_rows(tab) == [usual_row]
+  expect tab.stored(:local, "game") == to_file
+  tab.reload()
+  expect not tab.is_visible(notice) and shown_rows(tab) == [usual_row]
+  expect tab.stored(:local, "records") is none
   free_storage(tab)
   tab.reload()
-  if tab.is_visible("Face the last night") { tab.click("Face the last night") }
+  expect stored_lines(tab) == [usual_line]
+}
+
+test "with less room the last move is unsaved, and making it again records the summer once" {
+  set_time_limit(180s)
+  tab = open_with_room(each(20, 670))
+  tab.click("Face the last night")
+  expect tab.is_visible(notice)
+  free_storage(tab)
+  tab.reload()
+  tab.click("Face the last night")
   expect stored_lines(tab) == [usual_line]
   tab.reload()
   expect stored_lines(tab) == [usual_line]
@@ -152,13 +209,23 @@ test "whatever room there was, a summer can be gone back to, or else is recorded
   expect stored_lines(first) == [usual_line]
 }
 
+test "a summer that an earlier version recorded needs no room to wait in" {
+  set_time_limit(120s)
+  tab = open_saved(game_against_ann(28))
+  early_line = PastSummer { ..usual_line, id: none }
+  tab.store(:local, "records", json.encode(RecordBook { summers: [early_line] }))
+  tab.store(:local, anns_deal_key, json.encode(all_accepted))
+  leave_room(tab, 20)
+  tab.click("Face the last night")
+  expect not tab.is_visible(notice) and shown_rows(tab) == [usual_row]
+  expect saved_in(tab).moves.size == moves_in_summer
+}
+
 // ## Unsaved moves, and other tabs
 
 // Takes on Ann's link and accepts these many cards, and then some more while storage is full.
 fn open_with_unsaved(saved_days: Int, unsaved_days: Int) -> BrowserTab {
-  tab = open_tab(anns_link)
-  tab.click("Take it on")
-  play_days(tab, "A".repeat(saved_days))
+  tab = take_on(anns_link, saved_days)
   tab.set_storage_full(true)
   play_days(tab, "A".repeat(unsaved_days))
   if saved_days + unsaved_days == 28 { tab.click("Face the last night") }
@@ -170,13 +237,6 @@ fn open_with_unsaved(saved_days: Int, unsaved_days: Int) -> BrowserTab {
 fn shows_by_next_move(tab: BrowserTab, text: Str) -> Bool {
   if not tab.is_visible(text) { tab.press("t") }
   tab.is_visible(text)
-}
-
-fn rivals_shown(tab: BrowserTab) -> List<Text> {
-  tab.click("Record book")
-  rivals = tab.texts(css("tbody tr > :last-child"))
-  tab.click("Back to the village")
-  rivals
 }
 
 test "a tab drops its unsaved moves when another moves, and then saves as usual" {
@@ -204,7 +264,10 @@ test "a summer that another tab has finished is the one that's shown and recorde
   play_days(second, "U".repeat(26))
   second.click("Face the last night")
   expect shows_by_next_move(first, "You beat Ann, 31 to 30")
-  expect rivals_shown(first) == ["Ann, 30"] and rivals_shown(second) == ["Ann, 30"]
+  for tab in [first, second] {
+    expect shown_rows(tab).map(row => row.ends_with("| Ann, 30")) == [true]
+  }
+
   first.reload()
   expect stored_lines(first).map(line => (line.number, line.hearts, line.against))
     == [(1, 31, "Ann, 30")]
@@ -239,7 +302,7 @@ test "a summer that only unsaved moves finished leaves no record, but its cards 
   tab = open_saved(game_against_ann(27))
   tab.set_storage_full(true)
   for key in ["t", "a", "t"] { tab.press(key) }
-  expect rivals_shown(tab) == ["Ann, 30"]
+  expect shown_rows(tab) == [usual_row]
   tab.set_storage_full(false)
 
   // The tab is frozen, and doesn't hear that another has given up on this deal.

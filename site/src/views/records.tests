@@ -1,6 +1,6 @@
 import json
 import test_tabs { css }
-import ../helpers { accepted, close_deal, open_game }
+import ../helpers { accepted, close_deal, empty_book, open_game, shown_rows }
 import ../record_book { RecordBook }
 
 with test_tabs
@@ -8,7 +8,7 @@ with test_tabs
 test "a summer isn't recorded until it's over" {
   tab = open_game(choices: accepted(28))
   tab.click("Record book")
-  expect tab.is_visible("Finish a summer, and it will be written here, storm and all.")
+  expect tab.is_visible(empty_book)
 }
 
 test "each summer is recorded once, however many tabs are open, with the best first" {
@@ -20,10 +20,9 @@ test "each summer is recorded once, however many tabs are open, with the best fi
   tab.press("t")
   tab.press("t")
   tab.reload()
-  tab.click("Record book")
-  expect tab.texts(css("tbody :is(td, th)")).filter(cell => cell != "") == [
-    "2", "30", "4", "The Last Night Downpour", "5", "the Verger, 47",
-    "1", "29", "4", "The Picnic Downpour", "4", "the Verger, 47",
+  expect shown_rows(tab) == [
+    "2 | 30 | 4 | The Last Night Downpour | 5 | the Verger, 47",
+    "1 | 29 | 4 | The Picnic Downpour | 4 | the Verger, 47",
   ]
 }
 
