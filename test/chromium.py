@@ -11,6 +11,13 @@ import sys
 import tempfile
 import threading
 
+CLICK = """async label => {
+  const find = () => [...document.querySelectorAll("button")]
+    .find(button => (button.ariaLabel ?? button.textContent) === label);
+  while (!find()) await new Promise(done => setTimeout(done));
+  find().click();
+}"""
+
 
 class Browser:
     """One tab of a headless Chromium, which is driven over a pair of pipes."""
@@ -64,6 +71,10 @@ class Browser:
         code = f"({function})({json.dumps(argument)})"
         reply = self.call("Runtime.evaluate", expression=code, awaitPromise=True, returnByValue=True)
         return reply["result"].get("value")
+
+    def click(self, label):
+        """Waits for the button that has this label, and presses it."""
+        self.run(CLICK, label)
 
     def close(self):
         os.close(self.to_browser)  # Chromium quits when this pipe is closed.

@@ -31,13 +31,6 @@ HOSTILE = [f"A{it}\u202e{HEBREW}" for it in STRUCTURAL + OTHERS]
 HOSTILE += [f"A\u2069{it}{HEBREW}" for it in STRUCTURAL[:8]]
 HOSTILE += [f"A\u2029{HEBREW}", f"{HEBREW}, 12", "\u2069\u202e"]
 
-CLICK = """async label => {
-  const find = () => [...document.querySelectorAll("button")]
-    .find(button => (button.ariaLabel ?? button.textContent) === label);
-  while (!find()) await new Promise(done => setTimeout(done));
-  find().click();
-}"""
-
 # Gives each character of the element's text, with its left edge if it takes up any room.
 MEASURE = """async selector => {
   while (!document.querySelector(selector)) await new Promise(done => setTimeout(done));
@@ -86,7 +79,7 @@ def check_name(browser, url, name, code):
     browser.run("() => localStorage.clear()", None)
     browser.visit(f"{url}?afresh#{code}")
     check_order(browser, name, "dialog h2", "", " challenges you to their summer")
-    browser.run(CLICK, "Take it on")
+    browser.click("Take it on")
     check_order(browser, name, ".against", "Playing against ", "")
 
     # This skips to the last night, and puts a line that an earlier version wrote in the book.
@@ -98,12 +91,12 @@ def check_name(browser, url, name, code):
     browser.run("stored => { Object.assign(localStorage, stored) }", stored)
     browser.visit(url)
 
-    browser.run(CLICK, "Face the last night")
+    browser.click("Face the last night")
     check_order(browser, name, ".result", "", " beat you, 31 to 30")
-    browser.run(CLICK, "Compare summers")
+    browser.click("Compare summers")
     check_order(browser, name, ".comparison h2", "", " beat you, 31 to 30")
-    browser.run(CLICK, "Back to the village")
-    browser.run(CLICK, "Record book")
+    browser.click("Back to the village")
+    browser.click("Record book")
     for row in [1, 2]:
         cell = f"[aria-label='Record book'] tbody tr:nth-child({row} of :has(.wrap)) .wrap"
         check_order(browser, name, cell, "", ", 31")

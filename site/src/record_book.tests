@@ -3,7 +3,7 @@ import json
 import test_tabs { BrowserTab, open_blank_tab }
 import ./helpers {
   all_accepted, ann, anns_deal, anns_deal_key, anns_plan, finished_game, game_against_ann,
-  stored_lines, usual_line,
+  open_saved, stored_lines, usual_line,
 }
 import ./rules/past { Past }
 import ./rules/saved_game { SavedGame }
@@ -47,4 +47,21 @@ test "a summer is added though another has the same figures" {
   tab = open_with_old_book(game_against_ann(28), `,"against":"Ann, 30"}`, Past.seen)
   tab.click("Face the last night")
   expect stored_lines(tab) == [early_line, PastSummer { ..usual_line, number: 2 }]
+}
+
+test "a summer that's noted as finished is added unless an earlier version's line is just like it" {
+  set_time_limit(120s)
+  other = each(
+    PastSummer { ..early_line, hearts: 31 },
+    PastSummer { ..early_line, failed_crops: 2 },
+    PastSummer { ..early_line, storm: "The Picnic Downpour" },
+    PastSummer { ..early_line, storm_units: 5 },
+    PastSummer { ..early_line, id: "another summer's" },
+  )
+
+  tab = open_saved(game_against_ann(28))
+  tab.store(:local, "records", json.encode(RecordBook { summers: [other] }))
+  tab.store(:local, anns_deal_key, json.encode(all_accepted))
+  tab.press("t")
+  expect stored_lines(tab) == [other, PastSummer { ..usual_line, number: 2 }]
 }

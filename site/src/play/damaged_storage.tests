@@ -1,7 +1,8 @@
 // What the page does when something that it stored has been cleared or damaged.
 import test_tabs { open_tab }
 import ../helpers {
-  accepted, already_seen, anns_deal_key, anns_link, game_on, open_game, saved_in, usual_deal,
+  accepted, already_seen, anns_deal_key, anns_link, empty_book, game_on, open_game, saved_in,
+  shown_rows, stored_lines, take_on, usual_deal, usual_line, usual_row,
 }
 import ../rules/saved_game { SavedGame }
 
@@ -75,4 +76,16 @@ test "a deal that has been seen stays seen, whatever happens to the save" {
 
   tab.visit("/?loaded=afresh{anns_link[1..]}")
   expect tab.is_visible(already_seen)
+}
+
+test "a damaged record book shows as empty, and the next summer is its first" {
+  set_time_limit(120s)
+  tab = take_on(anns_link, 28)
+  tab.store(:local, "records", "soggy")
+  tab.reload()
+  tab.click("Record book")
+  expect tab.is_visible(empty_book)
+  for step in ["Back to the village", "Face the last night"] { tab.click(step) }
+  tab.reload()
+  expect shown_rows(tab) == [usual_row] and stored_lines(tab) == [usual_line]
 }

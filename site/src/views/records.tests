@@ -1,6 +1,6 @@
 import json
 import test_tabs { css }
-import ../helpers { accepted, close_deal, empty_book, open_game, shown_rows }
+import ../helpers { accepted, close_deal, empty_book, open_game, shown_rows, usual_line }
 import ../record_book { RecordBook }
 
 with test_tabs
@@ -58,4 +58,21 @@ test "a long name doesn't hide the rival's hearts" {
   tab.click("Record book")
   expect not tab.overflows_horizontally(css("tbody tr > :last-child"))
   expect not tab.overflows_horizontally(css("dialog :has(> table)"))
+}
+
+test "the best summer comes first, until the book is sorted by number, either way" {
+  set_time_limit(120s)
+  tab = open_game()
+  summers = [(1, 30), (2, 35), (3, 29)].map(((number, hearts)) => {
+    PastSummer { ..usual_line, number, hearts, id: none }
+  })
+
+  tab.store(:local, "records", json.encode(RecordBook { summers }))
+  tab.click("Record book")
+  numbers = css("tbody tr > :first-child")
+  expect tab.texts(numbers) == ["2", "1", "3"]
+  tab.click("Summer")
+  expect tab.texts(numbers) == ["1", "2", "3"]
+  tab.click("Summer")
+  expect tab.texts(numbers) == ["3", "2", "1"]
 }

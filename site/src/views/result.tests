@@ -1,7 +1,7 @@
 import test_tabs { css, open_tab }
 import ../helpers {
   accepted, anns_deal, bos_plan, close_deal, finished_game, friend_who_chose, open_game, open_saved,
-  vergers_plan,
+  take_on, vergers_plan,
 }
 import ../rules/saved_game { SavedGame }
 
@@ -32,4 +32,26 @@ test "a friend is named as they typed it, and one with no name is a friend" {
   )
   game = SavedGame { ..finished_game(anns_deal, mine), friend: friend_who_chose(name, theirs) }
   expect open_saved(game).texts(css(".result")) == [line]
+}
+
+// The second name is nothing but U+2069 and U+202E.
+test "a name with a comma, or with nothing to show, is the same at the ending and in the book" {
+  set_time_limit(180s)
+  (link, name, against) = each(
+    ("/#5800a74ef59c43ebd738df862dd47b0548769d890c40d63f2d8876fc0a1989", "Lee, 9", "Lee, 9, 31"),
+    (
+      "/#5800a74ef59c43ebd738df862dd47b0548769d890cee32f3e328e1658e58f2",
+      "A friend",
+      "a friend, 31",
+    ),
+  )
+
+  tab = take_on(link, 28)
+  tab.click("Face the last night")
+  expect tab.texts(css(".result")) == ["{name} beat you, 31 to 30"]
+  tab.click("Compare summers")
+  expect tab.texts(css("thead th")).last() == name
+  for step in ["Back to the village", "Record book"] { tab.click(step) }
+  expect tab.texts(css("tbody tr > :last-child")) == [against]
+  expect "{tab.texts(css("tbody bdi")).join("")}, 31" == against
 }
