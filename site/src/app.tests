@@ -3,7 +3,7 @@ import test_tabs { BrowserTab, css, open_tab }
 import ./helpers {
   accepted, anns_deal, bos_plan, finished_game, friend_who_chose, link_from, open_game,
 }
-import ./rules/saved_game { SavedGame }
+import ./rules/playthrough { Playthrough }
 
 with test_tabs
 
@@ -57,7 +57,7 @@ test "a challenge fits a phone from its offer to its reply, even with the widest
   expect tab.is_visible("Playing against {name}") and fits_phone(tab)
 
   friend = friend_who_chose(name, bos_plan)
-  game = SavedGame { ..finished_game(anns_deal, "A".repeat(28)), friend }
+  game = Playthrough { ..finished_game(anns_deal, "A".repeat(28)), friend }
   tab.store(:local, "game", json.encode(game))
   expect tab.is_visible("{name} beat you, 31 to 30") and fits_phone(tab)
   for button in ["Challenge a friend", "Compare summers", "How to play"] {

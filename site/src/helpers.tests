@@ -4,8 +4,8 @@ import test_tabs { BrowserTab, css, open_blank_tab, open_tab }
 import ./record_book { PastSummer, RecordBook }
 import ./rules/challenge { Challenge }
 import ./rules/past { Past }
+import ./rules/playthrough { Move, Playthrough }
 import ./rules/rival { Deal, Friend }
-import ./rules/saved_game { Move, SavedGame }
 import ./rules/weather { Choice }
 
 pub fn deal_of(almanac_seed: Int, shuffle_seed: Int) -> Deal { Deal { almanac_seed, shuffle_seed } }
@@ -71,23 +71,23 @@ pub fn link_from(name: Str, plan: Str, deal: Deal = anns_deal) -> Text {
 }
 
 // A game against the Verger in which these choices have been made, one for each day.
-pub fn game_on(deal: Deal, choices: [Choice] = []) -> SavedGame {
+pub fn game_on(deal: Deal, choices: [Choice] = []) -> Playthrough {
   moves = choices.flat_map(choice => {
     [Move.turn, if choice == :accept { Move.accept } else { Move.umbrella }]
   })
 
-  SavedGame { almanac_seed: deal.almanac_seed, shuffle_seed: deal.shuffle_seed, moves }
+  Playthrough { almanac_seed: deal.almanac_seed, shuffle_seed: deal.shuffle_seed, moves }
 }
 
-pub fn finished_game(deal: Deal, plan: Str) -> SavedGame {
+pub fn finished_game(deal: Deal, plan: Str) -> Playthrough {
   var game = game_on(deal, planned(plan))
   game.moves.push(:turn)
   game
 }
 
 // What taking on Ann's link and accepting every card saves, by the end of this many days.
-pub fn game_against_ann(days: Int) -> SavedGame {
-  SavedGame { ..game_on(anns_deal, accepted(days)), friend: ann }
+pub fn game_against_ann(days: Int) -> Playthrough {
+  Playthrough { ..game_on(anns_deal, accepted(days)), friend: ann }
 }
 
 // What another tab saves when it starts a new summer, and plays its first day.
@@ -97,7 +97,7 @@ pub fn open_game(choices: [Choice] = [], deal: Deal = usual_deal) -> BrowserTab 
   open_saved(game_on(deal, choices))
 }
 
-pub fn open_saved(game: SavedGame, browser: Str = "tab") -> BrowserTab {
+pub fn open_saved(game: Playthrough, browser: Str = "tab") -> BrowserTab {
   tab = open_blank_tab(browser: browser)
   tab.store(:local, "game", json.encode(game))
   tab.visit("/")
@@ -125,8 +125,8 @@ pub fn chip_in(tab: BrowserTab, selector: Str) -> Text {
   label.replace("Sunshine", "S").replace("Scorcher", "H").replace("Rain ", "")
 }
 
-pub fn saved_in(tab: BrowserTab) -> SavedGame {
-  json.decode<SavedGame>(tab.stored(:local, "game") else panic("nothing is saved"))
+pub fn saved_in(tab: BrowserTab) -> Playthrough {
+  json.decode<Playthrough>(tab.stored(:local, "game") else panic("nothing is saved"))
 }
 
 pub fn noted_in(tab: BrowserTab, key: Str = "deal/1/1") -> Past? {

@@ -8,9 +8,9 @@ import ./past_deals
 import ./record_book { RecordBook }
 import ./rules/challenge { Challenge, tidy_name }
 import ./rules/past { Past }
+import ./rules/playthrough { Answer, Move, Playthrough }
 import ./rules/rival { Deal }
 import ./rules/save { Save }
-import ./rules/saved_game { Answer, Move, SavedGame }
 
 const seed_count = 1_000_000_000
 
@@ -27,7 +27,7 @@ live name_slot = storage.slot<Text>("name", "")
 var origin = window.origin
 
 // What there was no room to save, and the stored game that it was played on from.
-data Unsaved { save: Save, follows: SavedGame? }
+data Unsaved { save: Save, follows: Playthrough? }
 var unsaved: Unsaved? = none
 
 live latest = @unsaved?.save else @saved.value
@@ -48,7 +48,9 @@ pub fn rename(name: Str) { @name_slot.set(name) }
 fn new_seed() -> Int { Random.below(seed_count) }
 
 // The shuffle is always new, or a second try would know the order of the deck.
-fn shuffled(almanac_seed: Int) -> SavedGame { SavedGame { almanac_seed, shuffle_seed: new_seed() } }
+fn shuffled(almanac_seed: Int) -> Playthrough {
+  Playthrough { almanac_seed, shuffle_seed: new_seed() }
+}
 
 // Once the spare has been played its cards can be seen, so it mustn't stand in again.
 task renew_spare_game {
@@ -79,7 +81,7 @@ fn store(save: Save) {
 }
 
 // This also saves whatever there was no room for before.
-fn change(make_change: fn(edit SavedGame)) {
+fn change(make_change: fn(edit Playthrough)) {
   catch_up()
   var save = copy @latest, game = copy @present
   make_change(edit game)
@@ -90,13 +92,13 @@ fn change(make_change: fn(edit SavedGame)) {
 }
 
 // An earlier version could record a summer, and note it as finished, without saving its last moves.
-fn was_recorded_early(game: SavedGame) -> Bool {
+fn was_recorded_early(game: Playthrough) -> Bool {
   past = past_deals.past_of(game.deal())
   if past is not :finished(_) or past != game.past() { return false }
   game.contest() is some(contest) and @record_book.value.has_early_line(contest)
 }
 
-fn with_summers(take book: RecordBook, finished: [SavedGame]) -> RecordBook {
+fn with_summers(take book: RecordBook, finished: [Playthrough]) -> RecordBook {
   for game in finished {
     if game.contest() is some(contest) and game.challenge_from("") is some(challenge) {
       book.add(challenge.code(), contest)

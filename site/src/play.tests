@@ -1,7 +1,7 @@
 import json
 import test_tabs { css }
 import ./helpers { accepted, game_on, open_game, usual_deal }
-import ./rules/saved_game { Move, SavedGame }
+import ./rules/playthrough { Move, Playthrough }
 
 with test_tabs
 
@@ -20,7 +20,7 @@ const presses: List<Move> = [
   :accept, :umbrella, :turn, :turn, :umbrella, :turn, :accept, :turn, :accept, :umbrella, :turn,
 ]
 
-// The proofs stop at `SavedGame.add`. This follows each move there from its key or its button.
+// The proofs stop at `Playthrough.add`. This follows each move there from its key or its button.
 test "just the moves in turn are saved, each as it was made" {
   set_time_limit(120s)
   earlier = accepted(each(0, 26))
@@ -38,7 +38,7 @@ test "just the moves in turn are saved, each as it was made" {
     if by_key or not is_in_turn { tab.press(key) } else { tab.click(css(button)) }
     if is_in_turn { kept.push(move) }
     expect tab.stored(:local, "game")
-      == json.encode(SavedGame { ..game_on(usual_deal), moves: kept })
+      == json.encode(Playthrough { ..game_on(usual_deal), moves: kept })
     expect tab.count(css(".calendar .past")) == kept.size / 2
     expect tab.count(css(".sheltered")) == kept.count(it => it == :umbrella)
   }

@@ -6,7 +6,7 @@ import ./helpers {
   open_saved, stored_lines, usual_line,
 }
 import ./rules/past { Past }
-import ./rules/saved_game { SavedGame }
+import ./rules/playthrough { Playthrough }
 
 with test_tabs
 
@@ -16,7 +16,7 @@ const old_line =
 
 const early_line = PastSummer { ..usual_line, id: none }
 
-fn open_with_old_book(game: SavedGame, line_end: Str, past: Past?) -> BrowserTab {
+fn open_with_old_book(game: Playthrough, line_end: Str, past: Past?) -> BrowserTab {
   tab = open_blank_tab()
   tab.store(:local, "game", json.encode(game))
   tab.store(:local, "records", `{"summers":[` + old_line + line_end + "]}")
@@ -27,7 +27,7 @@ fn open_with_old_book(game: SavedGame, line_end: Str, past: Past?) -> BrowserTab
 
 test "a summer that an earlier version finished and recorded isn't added again" {
   set_time_limit(120s)
-  finished = SavedGame { ..finished_game(anns_deal, anns_plan), friend: ann }
+  finished = Playthrough { ..finished_game(anns_deal, anns_plan), friend: ann }
   (line_end, past) = each((`,"against":"Ann, 30"}`, some(all_accepted)), ("}", none))
   tab = open_with_old_book(finished, line_end, past)
   book = tab.stored(:local, "records")

@@ -4,7 +4,7 @@ import ../helpers {
   accepted, already_seen, anns_deal_key, anns_link, empty_book, game_on, open_game, saved_in,
   shown_rows, stored_lines, take_on, usual_deal, usual_line, usual_row,
 }
-import ../rules/saved_game { SavedGame }
+import ../rules/playthrough { Playthrough }
 
 with test_tabs
 
@@ -20,7 +20,7 @@ test "a tab that's open keeps its game when the save is damaged, and mends it" {
   tab = open_game(choices: accepted(1))
   tab.store(:local, "game", "soggy")
   tab.click("Turn a card")
-  expect saved_in(tab) == SavedGame { ..game_on(usual_deal), moves: [:turn, :accept, :turn] }
+  expect saved_in(tab) == Playthrough { ..game_on(usual_deal), moves: [:turn, :accept, :turn] }
 }
 
 test "a first visit's deck isn't dealt again when the browser's storage is cleared" {

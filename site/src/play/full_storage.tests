@@ -7,9 +7,9 @@ import ../helpers {
   game_against_ann, newer_game, noted_in, open_game, open_saved, play_days, saved_in, shown_rows,
   stored_lines, take_on, usual_line, usual_row,
 }
-import ../rules/past { Past }
 import ../record_book { PastSummer, RecordBook }
-import ../rules/saved_game { Move, SavedGame }
+import ../rules/past { Past }
+import ../rules/playthrough { Move, Playthrough }
 
 with test_tabs
 
@@ -312,7 +312,7 @@ test "a summer that only unsaved moves finished leaves no record, but its cards 
   tab.press("t")
   expect tab.is_visible("Tuesday 2 July") and stored_lines(tab).is_empty()
   expect tab.stored(:local, "game")
-    == json.encode(SavedGame { ..newer_game, moves: [:turn, :accept, :turn] })
+    == json.encode(Playthrough { ..newer_game, moves: [:turn, :accept, :turn] })
   tab.visit(anns_link)
   expect tab.is_visible("You've already seen this summer's cards")
 }

@@ -6,7 +6,7 @@ import ../helpers {
   accepted, already_seen, anns_deal_key, anns_link, game_against_ann, newer_game, open_game,
   saved_in,
 }
-import ../rules/saved_game { Move, SavedGame }
+import ../rules/playthrough { Move, Playthrough }
 
 with test_tabs
 
@@ -104,7 +104,7 @@ test "in a tab that has fallen behind, taking a challenge on only brings it up t
 
 test "a tab that has fallen behind doesn't take the deal that's being played for one given up" {
   tab = open_game()
-  begun = SavedGame { ..game_against_ann(0), moves: [:turn] }
+  begun = Playthrough { ..game_against_ann(0), moves: [:turn] }
   tab.store(:local, "game", json.encode(begun), is_heard: false)
   tab.store(:local, anns_deal_key, `"seen"`, is_heard: false)
   tab.visit(anns_link)

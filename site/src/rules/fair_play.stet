@@ -1,9 +1,9 @@
 // The proofs that a rival's summer is a player's, and that it's kept from the player until the end.
-part of saved_game
+part of playthrough
 
 // Take any save that has been played to its end. A rival who makes its choices on its deal has the
 // very same summer.
-pub proof fn rival_is_a_player(player: SavedGame, plan: Plan) {
+pub proof fn rival_is_a_player(player: Playthrough, plan: Plan) {
   require player.replay() returns _, player.past() returns _, player.past() == :finished(plan)
   require first_morning(player.deal()) returns _
 
@@ -41,8 +41,8 @@ proof fn choices_settle_game(start: Game, moves: [Move]) {
 
 // Whoever the rival is and whatever they chose, the player's own summer is the same. Until it's
 // over, there's no contest to show.
-pub proof fn rival_is_hidden(one: SavedGame, friend: Friend?) {
-  spec other = SavedGame { ..one, friend }
+pub proof fn rival_is_hidden(one: Playthrough, friend: Friend?) {
+  spec other = Playthrough { ..one, friend }
 
   require one.replay() returns _, other.replay() returns _
 

@@ -1,6 +1,6 @@
 // The proof that what the last day's buttons are drawn from is just what follows from pressing
 // them. They're worked out from a Summer alone, while a press moves the real game and its deck.
-part of saved_game
+part of playthrough
 
 spec fn move_for(choice: Choice) -> Move {
   if choice is :accept { :accept } else { :umbrella }

@@ -1,10 +1,10 @@
 // What opening a challenge link does. `past` is what this browser has noted of the link's deal.
-part of saved_game
+part of playthrough
 
 // An offer has only the friend's name, since their summer is a secret until it has been played.
 pub type Answer = carry_on | offer(Rival) | compare(Contest) | already_seen | broken
 
-pub fn SavedGame.answer(self, challenge: Challenge, past: Past) -> Answer {
+pub fn Playthrough.answer(self, challenge: Challenge, past: Past) -> Answer {
   spec is_here = @deal() == challenge.deal
   spec is_over = @replay().summer.stage is :over(_)
   claim (result is :carry_on) == (is_here and not is_over)
@@ -35,7 +35,7 @@ pub fn SavedGame.answer(self, challenge: Challenge, past: Past) -> Answer {
 }
 
 // Starts over on the challenge's deal, if it's still on offer.
-pub fn SavedGame.take_on(edit self, challenge: Challenge, past: Past, seen: SavedGame) {
+pub fn Playthrough.take_on(edit self, challenge: Challenge, past: Past, seen: Playthrough) {
   // It never starts a deal that has been seen, or restarts this one, or acts on an older save.
   claim if past is :unseen and old @deal() != challenge.deal and old self == seen {
     @deal() == challenge.deal and @moves.is_empty() and @friend == challenge.friend
@@ -45,5 +45,5 @@ pub fn SavedGame.take_on(edit self, challenge: Challenge, past: Past, seen: Save
 
   if @answer(challenge, past) is not :offer(_) { return }
   Deal { almanac_seed, shuffle_seed } = challenge.deal
-  @start_over(SavedGame { almanac_seed, shuffle_seed, friend: challenge.friend }, seen)
+  @start_over(Playthrough { almanac_seed, shuffle_seed, friend: challenge.friend }, seen)
 }

@@ -1,16 +1,16 @@
 // Plays a rival's summer. It goes through the same moves as the player's, on a deck of its own.
-part of saved_game
+part of playthrough
 
-pub fn SavedGame.deal(self) -> Deal {
+pub fn Playthrough.deal(self) -> Deal {
   Deal { almanac_seed: @almanac_seed, shuffle_seed: @shuffle_seed }
 }
 
-pub fn SavedGame.rival(self) -> Rival {
+pub fn Playthrough.rival(self) -> Rival {
   if @friend is some(friend) { :friend(friend.name) } else { :verger }
 }
 
 fn first_morning(deal: Deal) -> Game {
-  dealt(SavedGame { almanac_seed: deal.almanac_seed, shuffle_seed: deal.shuffle_seed })
+  dealt(Playthrough { almanac_seed: deal.almanac_seed, shuffle_seed: deal.shuffle_seed })
 }
 
 table as_move(choice: Choice) -> Move {
@@ -63,7 +63,7 @@ fn verger_plan(deal: Deal) -> Plan {
 }
 
 // The rival's summer isn't even played until the player's last night is over.
-pub fn SavedGame.contest(self) -> Contest? {
+pub fn Playthrough.contest(self) -> Contest? {
   claim (result is none) == (@replay().summer.stage is not :over(_))
   claim if result is some(contest) {
     identical(contest.mine, @replay().summer) and contest.rival == @rival() and match @friend {
@@ -79,7 +79,7 @@ pub fn SavedGame.contest(self) -> Contest? {
 }
 
 // How far this game has been through its deal.
-pub fn SavedGame.past(self) -> Past {
+pub fn Playthrough.past(self) -> Past {
   spec now = @replay().summer
   claim (result is :unseen) == (now.diary.is_empty() and now.stage is :face_down)
   claim (result is :finished(_)) == (now.stage is :over(_))
@@ -93,7 +93,7 @@ pub fn SavedGame.past(self) -> Past {
   }
 }
 
-pub fn SavedGame.challenge_from(self, name: Str) -> Challenge? {
+pub fn Playthrough.challenge_from(self, name: Str) -> Challenge? {
   claim (result is none) == (@replay().summer.stage is not :over(_))
   claim if result is some(challenge) {
     challenge.deal == @deal()

@@ -1,10 +1,10 @@
 // The proof that the forecast never reveals the order of the deck. The page is drawn from a Summer
 // alone, so it's enough that the deck reaches a Summer only by the cards that are turned.
-part of saved_game
+part of playthrough
 
 // Take any two games with the same calendar and moves, however they were shuffled and wherever
 // their refused rain went. As long as they've turned the same cards, nothing tells them apart.
-pub proof fn deck_is_hidden(one: SavedGame, other: SavedGame) {
+pub proof fn deck_is_hidden(one: Playthrough, other: Playthrough) {
   require one.almanac_seed == other.almanac_seed and one.moves == other.moves
   require one.replay() returns _, other.replay() returns _
   require dealt(one) returns _, dealt(other) returns _

@@ -1,6 +1,6 @@
-import ./rival { Deal }
-import ./saved_game { Move, SavedGame }
 import ../helpers { anns_deal, close_deal, deal_of, finished_game }
+import ./playthrough { Move, Playthrough }
+import ./rival { Deal }
 
 fn choices_of(summer: Summer) -> Text {
   summer.diary.map(day => if day.choice == :accept { "A" } else { "U" }).join("")
@@ -38,8 +38,8 @@ test "on 28 July he accepts rain that drowns a crop, if it would drown that nigh
 }
 
 // The Verger as a player who tries each button on a copy of the save, and reads the tally.
-fn worth_by_trying(save: SavedGame, move: Move) -> Int {
-  var tried = SavedGame { ..save, moves: save.moves + [move] }
+fn worth_by_trying(save: Playthrough, move: Move) -> Int {
+  var tried = Playthrough { ..save, moves: save.moves + [move] }
   if tried.moves.size == 2 * 28 { tried.moves.push(:turn) }
   tally = tried.replay().summer.tally()
   tally.hearts - 3 * tally.picked_crops - 3 * tally.failed_crops
@@ -47,7 +47,7 @@ fn worth_by_trying(save: SavedGame, move: Move) -> Int {
 
 test "his summer is that of a player who follows his rule" (almanac_seed: u32, shuffle_seed: u32) {
   set_time_limit(120s)
-  var save = SavedGame { almanac_seed, shuffle_seed }
+  var save = Playthrough { almanac_seed, shuffle_seed }
   for _ in 0..28 {
     save.moves.push(:turn)
     is_refused = worth_by_trying(save, :umbrella) > worth_by_trying(save, :accept)

@@ -2,8 +2,8 @@
 import browser
 import ../news { News, diary_entry, latest_news, losses_tonight, rain_tonight }
 import ../rules/cards_left { CardsLeft, cards_left }
+import ../rules/playthrough { Move }
 import ../rules/rival { Rival }
-import ../rules/saved_game { Move }
 import ../rules/summer { Summer }
 import ../rules/weather { Card, Choice, Day }
 import ../words { long_date, occasion_name, signed, wish }

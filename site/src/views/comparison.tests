@@ -2,11 +2,11 @@ import test_tabs { BrowserTab, css }
 import ../helpers {
   anns_deal, bos_plan, chip_in, close_deal, finished_game, friend_who_chose, open_saved,
 }
-import ../rules/saved_game { SavedGame }
+import ../rules/playthrough { Playthrough }
 
 with test_tabs
 
-fn compare(game: SavedGame) -> BrowserTab {
+fn compare(game: Playthrough) -> BrowserTab {
   tab = open_saved(game)
   tab.click("Compare summers")
   tab
@@ -62,7 +62,7 @@ test "just the first different choice is marked, and none if there was none" {
 test "the last night has its own rain and losses" {
   set_time_limit(120s)
   friend = friend_who_chose("Cy", "UAAUAUUAUUUAUUAAAUAUAAAUAUUU")
-  tab = compare(SavedGame { ..finished_game(anns_deal, bos_plan), friend })
+  tab = compare(Playthrough { ..finished_game(anns_deal, bos_plan), friend })
   expect marked_days(tab) == ["28 July"]
   expect entry(tab, 28, 3) == ["26 hearts"]
   expect tab.name_of(css("{cell(29, 3)} .card-chip")) == "Rain 5"
@@ -80,7 +80,7 @@ test "the keyboard can reach the table, to scroll it" {
 test "both summers fit side by side on a phone, even with the widest name" {
   set_time_limit(120s)
   friend = friend_who_chose("W".repeat(20), "U".repeat(28))
-  tab = compare(SavedGame { ..finished_game(anns_deal, bos_plan), friend })
+  tab = compare(Playthrough { ..finished_game(anns_deal, bos_plan), friend })
   tab.resize(390, 800)
   for part in ["html", "dialog", "dialog :has(> table)", "thead th:last-child"] {
     expect not tab.overflows_horizontally(css(part))

@@ -4,7 +4,7 @@ import widgets/shortcuts { Command }
 import ../rules/almanac { days_in_summer }
 import ../rules/deck { deepest }
 import ../rules/garden { hearts_per_crop }
-import ../rules/saved_game { Move }
+import ../rules/playthrough { Move }
 import ../rules/verger { cost_of_a_crop }
 import ../rules/weather { Sky }
 import ../words { storm_units }

@@ -3,7 +3,7 @@ import ../helpers {
   accepted, ann, anns_deal, bos_plan, finished_game, friend_who_chose, open_game, open_saved,
 }
 import ../rules/challenge { Challenge }
-import ../rules/saved_game { SavedGame }
+import ../rules/playthrough { Playthrough }
 
 with test_tabs
 
@@ -15,7 +15,7 @@ test "there's no link to be had before the last night" {
 }
 
 test "the link that's shown and copied has my deal, choices and name, and not my rival's" {
-  tab = open_saved(SavedGame { ..finished_game(anns_deal, bos_plan), friend: ann })
+  tab = open_saved(Playthrough { ..finished_game(anns_deal, bos_plan), friend: ann })
   tab.click("Challenge a friend")
   tab.type("Your name", " Bo ")
   tab.click("Copy link")

@@ -1,7 +1,7 @@
 // What the page says when a challenge link is opened.
 import widgets/dialog
+import ../rules/playthrough { Answer }
 import ../rules/rival { Rival }
-import ../rules/saved_game { Answer }
 import ./comparison { Comparison }
 import ./result { RivalName }
 

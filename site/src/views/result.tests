@@ -3,7 +3,7 @@ import ../helpers {
   accepted, anns_deal, bos_plan, close_deal, finished_game, friend_who_chose, open_game, open_saved,
   take_on, vergers_plan,
 }
-import ../rules/saved_game { SavedGame }
+import ../rules/playthrough { Playthrough }
 
 with test_tabs
 
@@ -30,7 +30,7 @@ test "a friend is named as they typed it, and one with no name is a friend" {
     ("", bos_plan, vergers_plan, "A friend beat you, 51 to 31"),
     ("", vergers_plan, bos_plan, "You beat a friend, 51 to 31"),
   )
-  game = SavedGame { ..finished_game(anns_deal, mine), friend: friend_who_chose(name, theirs) }
+  game = Playthrough { ..finished_game(anns_deal, mine), friend: friend_who_chose(name, theirs) }
   expect open_saved(game).texts(css(".result")) == [line]
 }
 

@@ -1,5 +1,5 @@
-// A game is saved as its seeds and its moves. It's loaded by playing them again, so even a save
-// that was edited by hand gives a game that keeps the rules. So the calendar, the cards and the
+// A playthrough is a game's seeds and its moves. The game is got by playing them again, so even a
+// save that was edited by hand gives one that keeps the rules. So the calendar, the cards and the
 // landing places that a pair of seeds gives must never change, and old_saves/ holds them to that.
 import json { Json }
 import ./almanac { Almanac, days_in_summer }
@@ -24,14 +24,14 @@ pub Move is Json
 
 // The seeds are separate so that the calendar says nothing about the shuffle. If there's no friend,
 // the rival is the Verger.
-pub data SavedGame {
+pub data Playthrough {
   almanac_seed: Int,
   shuffle_seed: Int,
   moves: List<Move> = [],
   friend: Friend? = none,
 }
 
-pub SavedGame is Json
+pub Playthrough is Json
 
 spec fn is_in_turn(summer: Summer, move: Move) -> Bool {
   if move is :turn { summer.stage is :face_down } else { summer.stage is :turned(_) }
@@ -78,14 +78,14 @@ spec fn gets_through(start: Game, moves: [Move]) -> Bool {
   gets_through(start, earlier) and after(after_all(start, earlier), last) returns _
 }
 
-fn dealt(saved: SavedGame) -> Game {
-  claim identical(result, Game(Almanac(saved.almanac_seed), saved.shuffle_seed))
-  claim identical(result.summer, Summer { almanac: Almanac(saved.almanac_seed) })
+fn dealt(playthrough: Playthrough) -> Game {
+  claim identical(result, Game(Almanac(playthrough.almanac_seed), playthrough.shuffle_seed))
+  claim identical(result.summer, Summer { almanac: Almanac(playthrough.almanac_seed) })
 
-  Game(Almanac(saved.almanac_seed), saved.shuffle_seed)
+  Game(Almanac(playthrough.almanac_seed), playthrough.shuffle_seed)
 }
 
-pub fn SavedGame.replay(self) -> Game {
+pub fn Playthrough.replay(self) -> Game {
   claim identical(result, after_all(dealt(self), @moves))
   claim dealt(self) returns _ and gets_through(dealt(self), @moves)
 
@@ -97,11 +97,11 @@ pub fn SavedGame.replay(self) -> Game {
 // `seen` is the game that the player was looking at. If another tab has played on since, the move
 // was meant for a different card. Such a move is left out, as is one that's out of turn. Returns
 // whether it was kept.
-pub fn SavedGame.add(edit self, move: Move, seen: SavedGame) -> Bool {
+pub fn Playthrough.add(edit self, move: Move, seen: Playthrough) -> Bool {
   spec was = (old self).replay()
   claim result == (old self == seen and is_in_turn(was.summer, move))
   claim if result {
-    @moves == old @moves + [move] and identical(self, SavedGame { ..old self, moves: @moves })
+    @moves == old @moves + [move] and identical(self, Playthrough { ..old self, moves: @moves })
   } else {
     identical(self, old self)
   }
@@ -125,14 +125,14 @@ pub fn SavedGame.add(edit self, move: Move, seen: SavedGame) -> Bool {
 }
 
 // Throws this game out for `next`, unless it's no longer the one that the player was looking at.
-pub fn SavedGame.start_over(edit self, take next: SavedGame, seen: SavedGame) {
+pub fn Playthrough.start_over(edit self, take next: Playthrough, seen: Playthrough) {
   claim if old self == seen { identical(self, old next) } else { identical(self, old self) }
 
   if self == seen { self = next }
 }
 
 test "moves that are out of turn aren't saved" {
-  var saved = SavedGame { almanac_seed: 1, shuffle_seed: 1 }
-  for move in [Move.accept, :turn, :turn, :umbrella, :accept] { _ = saved.add(move, copy saved) }
-  expect saved.moves == [:turn, :umbrella]
+  var game = Playthrough { almanac_seed: 1, shuffle_seed: 1 }
+  for move in [Move.accept, :turn, :turn, :umbrella, :accept] { _ = game.add(move, copy game) }
+  expect game.moves == [:turn, :umbrella]
 }
