@@ -133,8 +133,8 @@ task note_present_deal {
 }
 
 pub fn make(move: Move) {
-  seen = copy @present
-  change(it => _ = it.add(move, seen))
+  on_screen = copy @present
+  change(it => it.add(move, on_screen))
 }
 
 pub fn start_new_summer() { await deal(new_seed()) }
@@ -143,10 +143,10 @@ pub fn retry_calendar() { await deal(@present.almanac_seed) }
 
 fn deal(almanac_seed: Int) {
   // Another tab may play on while the question is open, so this is taken before it's asked.
-  seen = copy @present
+  on_screen = copy @present
   if not await may_start_over() { return }
   next = shuffled(almanac_seed)
-  change(it => it.start_over(next, seen))
+  change(it => it.start_over(next, on_screen))
 }
 
 fn may_start_over() -> Bool {
@@ -189,11 +189,11 @@ pub action take_on() {
 
   challenge = copy @opened else return
   close_answer()
-  seen = copy @present
+  on_screen = copy @present
   if answer_to(challenge) is :offer(_) {
     if not await may_start_over() { return }
     past = past_of(challenge.deal)
-    change(it => it.take_on(challenge, past, seen))
+    change(it => it.take_on(challenge, past, on_screen))
   }
 
   // If it has been played meanwhile, the page says so. A tab that was only behind just catches up.

@@ -35,9 +35,9 @@ pub fn Playthrough.answer(self, challenge: Challenge, past: Past) -> Answer {
 }
 
 // Starts over on the challenge's deal, if it's still on offer.
-pub fn Playthrough.take_on(edit self, challenge: Challenge, past: Past, seen: Playthrough) {
+pub fn Playthrough.take_on(edit self, challenge: Challenge, past: Past, on_screen: Playthrough) {
   // It never starts a deal that has been seen, or restarts this one, or acts on an older save.
-  claim if past is :unseen and old @deal() != challenge.deal and old self == seen {
+  claim if past is :unseen and old @deal() != challenge.deal and old self == on_screen {
     @deal() == challenge.deal and @moves.is_empty() and @friend == challenge.friend
   } else {
     identical(self, old self)
@@ -45,5 +45,5 @@ pub fn Playthrough.take_on(edit self, challenge: Challenge, past: Past, seen: Pl
 
   if @answer(challenge, past) is not :offer(_) { return }
   Deal { almanac_seed, shuffle_seed } = challenge.deal
-  @start_over(Playthrough { almanac_seed, shuffle_seed, friend: challenge.friend }, seen)
+  @start_over(Playthrough { almanac_seed, shuffle_seed, friend: challenge.friend }, on_screen)
 }

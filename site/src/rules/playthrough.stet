@@ -94,20 +94,19 @@ pub fn Playthrough.replay(self) -> Game {
   game
 }
 
-// `seen` is the game that the player was looking at. If another tab has played on since, the move
-// was meant for a different card. Such a move is left out, as is one that's out of turn. Returns
-// whether it was kept.
-pub fn Playthrough.add(edit self, move: Move, seen: Playthrough) -> Bool {
+// `on_screen` is the game that the player was looking at. If another tab has played on since, the
+// move was meant for a different card. Such a move is left out, as is one that's out of turn.
+pub fn Playthrough.add(edit self, move: Move, on_screen: Playthrough) {
   spec was = (old self).replay()
-  claim result == (old self == seen and is_in_turn(was.summer, move))
-  claim if result {
+  spec is_kept = old self == on_screen and is_in_turn(was.summer, move)
+  claim if is_kept {
     @moves == old @moves + [move] and identical(self, Playthrough { ..old self, moves: @moves })
   } else {
     identical(self, old self)
   }
 
   // When the game is next loaded, it's as it was, but for this move.
-  claim if result {
+  claim if is_kept {
     if @replay() returns now {
       identical(now, after(was, move)) and is_played(was.summer, move, now.summer)
     }
@@ -119,20 +118,18 @@ pub fn Playthrough.add(edit self, move: Move, seen: Playthrough) -> Bool {
     :over(_) => false
   }
 
-  if not is_allowed or self != seen { return false }
-  @moves.push(move)
-  true
+  if is_allowed and self == on_screen { @moves.push(move) }
 }
 
 // Throws this game out for `next`, unless it's no longer the one that the player was looking at.
-pub fn Playthrough.start_over(edit self, take next: Playthrough, seen: Playthrough) {
-  claim if old self == seen { identical(self, old next) } else { identical(self, old self) }
+pub fn Playthrough.start_over(edit self, take next: Playthrough, on_screen: Playthrough) {
+  claim if old self == on_screen { identical(self, old next) } else { identical(self, old self) }
 
-  if self == seen { self = next }
+  if self == on_screen { self = next }
 }
 
 test "moves that are out of turn aren't saved" {
   var game = Playthrough { almanac_seed: 1, shuffle_seed: 1 }
-  for move in [Move.accept, :turn, :turn, :umbrella, :accept] { _ = game.add(move, copy game) }
+  for move in [Move.accept, :turn, :turn, :umbrella, :accept] { game.add(move, copy game) }
   expect game.moves == [:turn, :umbrella]
 }
