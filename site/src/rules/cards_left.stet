@@ -1,7 +1,7 @@
 // How many cards are in the deck, as far as the player can tell. The real count would give away
 // whether a refused shower had merged, so like the forecast, this is made from a Summer alone.
 import ./odds { Odds }
-import ./possible_decks { could_be_deck }
+import ./proofs/possible_decks { could_be_deck }
 import ./summer { Summer }
 import ./weather { Card }
 

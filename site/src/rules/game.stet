@@ -2,7 +2,7 @@
 import ./almanac { Almanac, days_in_summer }
 import ./cards_left { cards_left }
 import ./deck { Deck, is_dealt_from, is_slipped_in }
-import ./possible_decks { could_be_deck }
+import ./proofs/possible_decks { could_be_deck }
 import ./summer { Summer }
 import ./weather { Choice, Day, is_refusal, rain_on, rainfall }
 

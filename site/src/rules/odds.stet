@@ -1,10 +1,10 @@
 // What someone with a perfect memory could work out about the deck: every way that it might be
 // arranged, and how likely each is. This is never given the real deck.
 import ./deck { clear_sky, deepest, is_dealt_from, is_slipped_in, with_refused_rain }
-import ./possible_decks { could_be_left, is_drawn }
+import ./proofs/possible_decks { could_be_left, is_drawn }
 import ./weather { Card, Day, Units, rain_on }
 
-part guessing
+part proofs/guesses_fit_the_deck
 
 // One way that the deck might be. To keep these few, only the `top` cards are given an order. Under
 // them is the `rest` of the last packet that was opened, in any order, and then the other packets.

@@ -13,11 +13,11 @@ import ./summer { Night, Summer, are_the_losses, night_names_its_losses }
 import ./verger { verger_choice }
 import ./weather { Card, Choice, Day }
 
-part fair_play
-part foresight
 part links
 part rivalry
-part secrecy
+part proofs/deck_is_hidden
+part proofs/last_day_is_foretold
+part proofs/rival_is_fair
 
 pub type Move = turn | accept | umbrella
 pub Move is Json

@@ -1,8 +1,8 @@
 // The decks that the player can't rule out, as the rules define them. Only claims use this. The
 // real deck is always one of them, and the odds allow for them all.
-import ./deck { is_dealt_from, is_slipped_in }
-import ./summer { Summer }
-import ./weather { Card, Day }
+import ../deck { is_dealt_from, is_slipped_in }
+import ../summer { Summer }
+import ../weather { Card, Day }
 
 // Whether turning this card can take a deck from `before` to `after`.
 pub spec fn is_drawn(card: Card, before: [Card], after: [Card]) -> Bool {
