@@ -13,8 +13,8 @@ import ./summer { Night, Summer, are_the_losses, night_names_its_losses }
 import ./verger { verger_choice }
 import ./weather { Card, Choice, Day }
 
-part links
-part rivalry
+part link_answers
+part rivals_summer
 part proofs/deck_is_hidden
 part proofs/last_day_is_foretold
 part proofs/rival_is_fair
@@ -32,6 +32,17 @@ pub data Playthrough {
 }
 
 pub Playthrough is Json
+
+pub fn Playthrough.deal(self) -> Deal {
+  Deal { almanac_seed: @almanac_seed, shuffle_seed: @shuffle_seed }
+}
+
+// Only claims use this. It's kept apart from `as_move`, which they check.
+spec fn move_for(choice: Choice) -> Move {
+  if choice is :accept { :accept } else { :umbrella }
+}
+
+spec fn choices_in(summer: Summer) -> [Choice] { summer.diary.map(day => day.choice) }
 
 spec fn is_in_turn(summer: Summer, move: Move) -> Bool {
   if move is :turn { summer.stage is :face_down } else { summer.stage is :turned(_) }
@@ -126,6 +137,34 @@ pub fn Playthrough.start_over(edit self, take next: Playthrough, on_screen: Play
   claim if old self == on_screen { identical(self, old next) } else { identical(self, old self) }
 
   if self == on_screen { self = next }
+}
+
+// How far this game has been through its deal.
+pub fn Playthrough.past(self) -> Past {
+  spec now = @replay().summer
+  claim (result is :unseen) == (now.diary.is_empty() and now.stage is :face_down)
+  claim (result is :finished(_)) == (now.stage is :over(_))
+  claim if result is :finished(plan) { plan == choices_in(now) }
+
+  summer = @replay().summer
+  match summer.stage {
+    :over(_) => :finished(summer.diary.map(day => day.choice))
+    :face_down if summer.diary.is_empty() => :unseen
+    else => :seen
+  }
+}
+
+// What a link to this summer carries. There's none until the summer is over.
+pub fn Playthrough.challenge_from(self, name: Str) -> Challenge? {
+  claim (result is none) == (@replay().summer.stage is not :over(_))
+  claim if result is some(challenge) {
+    challenge.deal == @deal()
+      and challenge.friend.name == name
+      and challenge.friend.plan == choices_in(@replay().summer)
+  }
+
+  :finished(plan) = @past() else return none
+  Challenge { deal: @deal(), friend: Friend { name, plan } }
 }
 
 test "moves that are out of turn aren't saved" {

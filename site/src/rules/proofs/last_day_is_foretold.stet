@@ -2,10 +2,6 @@
 // them. They're worked out from a Summer alone, while a press moves the real game and its deck.
 part of playthrough
 
-spec fn move_for(choice: Choice) -> Move {
-  if choice is :accept { :accept } else { :umbrella }
-}
-
 // A button's preview is the very summer that pressing it gives, so it has the same news of the day.
 // It goes on to the night on 28 July, and on no other day.
 pub proof fn day_is_foretold(game: Game, choice: Choice) {

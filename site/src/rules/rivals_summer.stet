@@ -1,10 +1,6 @@
 // Plays a rival's summer. It goes through the same moves as the player's, on a deck of its own.
 part of playthrough
 
-pub fn Playthrough.deal(self) -> Deal {
-  Deal { almanac_seed: @almanac_seed, shuffle_seed: @shuffle_seed }
-}
-
 pub fn Playthrough.rival(self) -> Rival {
   if @friend is some(friend) { :friend(friend.name) } else { :verger }
 }
@@ -23,8 +19,6 @@ spec fn after_days(start: Game, choices: [Choice]) -> Game {
   last = choices.last() else return start
   after(after(after_days(start, choices[..choices.size - 1]), :turn), move_for(last))
 }
-
-spec fn choices_in(summer: Summer) -> [Choice] { summer.diary.map(day => day.choice) }
 
 fn summer_from(deal: Deal, plan: Plan) -> Summer {
   claim identical(result, after(after_days(first_morning(deal), plan), :turn).summer)
@@ -76,31 +70,4 @@ pub fn Playthrough.contest(self) -> Contest? {
   if mine.stage is not :over(_) { return none }
   plan = if @friend is some(friend) { friend.plan } else { verger_plan(@deal()) }
   Contest { mine, rival: @rival(), theirs: summer_from(@deal(), plan) }
-}
-
-// How far this game has been through its deal.
-pub fn Playthrough.past(self) -> Past {
-  spec now = @replay().summer
-  claim (result is :unseen) == (now.diary.is_empty() and now.stage is :face_down)
-  claim (result is :finished(_)) == (now.stage is :over(_))
-  claim if result is :finished(plan) { plan == choices_in(now) }
-
-  summer = @replay().summer
-  match summer.stage {
-    :over(_) => :finished(summer.diary.map(day => day.choice))
-    :face_down if summer.diary.is_empty() => :unseen
-    else => :seen
-  }
-}
-
-pub fn Playthrough.challenge_from(self, name: Str) -> Challenge? {
-  claim (result is none) == (@replay().summer.stage is not :over(_))
-  claim if result is some(challenge) {
-    challenge.deal == @deal()
-      and challenge.friend.name == name
-      and challenge.friend.plan == choices_in(@replay().summer)
-  }
-
-  :finished(plan) = @past() else return none
-  Challenge { deal: @deal(), friend: Friend { name, plan } }
 }
