@@ -3,7 +3,7 @@ import fields
 import json { Json }
 import ./legend { storm_name }
 import ./rules/rival { Contest }
-import ./words { rival_name }
+import ./words { rival_name, shown_name }
 
 // `against` is blank in the lines that were written before there were rivals. `id` stands for the
 // deal and the choices, and the earliest lines have none.
@@ -61,6 +61,18 @@ fn line_for(contest: Contest, number: Int) -> PastSummer {
     failed_crops: tally.failed_crops,
     storm: storm_name(summer, storm),
     storm_units: storm.units,
-    against: "{rival_name(contest.rival)}, {contest.theirs.tally().hearts}",
+    against: against_for(contest),
   }
+}
+
+// A line's rival is stored, and sorted, as one text: the name, a comma and the hearts.
+fn against_for(contest: Contest) -> Text {
+  "{rival_name(contest.rival)}, {contest.theirs.tally().hearts}"
+}
+
+// Cuts that text into the name to show and the rest, since a name has to be drawn by itself. A name
+// may have commas of its own, and in an earlier version's line, direction controls too.
+pub fn PastSummer.against_in_parts(self) -> (Text, Text)? {
+  (name, hearts) = @against.cut_last(',')
+  (shown_name(name), ",{try hearts}")
 }

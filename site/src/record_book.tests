@@ -65,3 +65,15 @@ test "a summer that's noted as finished is added unless an earlier version's lin
   tab.press("t")
   expect stored_lines(tab) == [other, PastSummer { ..usual_line, number: 2 }]
 }
+
+test "a line's rival is cut before the hearts, whoever it was" {
+  (against, parts) = each(
+    ("the Verger, 47", ("the Verger", ", 47")),
+    ("Lee, 9, 31", ("Lee, 9", ", 31")),
+    ("\u{202e}Ann, 31", ("Ann", ", 31")),
+    ("\u{2069}\u{202e}, 31", ("a friend", ", 31")),
+  )
+
+  expect PastSummer { ..usual_line, against }.against_in_parts() == parts
+  expect PastSummer { ..usual_line, against: "" }.against_in_parts() is none
+}

@@ -52,12 +52,18 @@ pub fn wish(occasion: Occasion) -> Str {
 
 pub fn rival_name(rival: Rival, is_first_word: Bool = false) -> Text {
   :friend(typed) = rival else return if is_first_word { "The Verger" } else { "the Verger" }
-  name = contained(typed)
+  shown_name(typed, is_first_word: is_first_word)
+}
+
+// How a name is shown, whether it came from a link, a save or the record book.
+pub fn shown_name(written: Str, is_first_word: Bool = false) -> Text {
+  name = without_direction_controls(written)
   if name != "" { name } else if is_first_word { "A friend" } else { "a friend" }
 }
 
-// Leaves out what would break out of a <bdi>, and reorder the text beyond it.
-fn contained(name: Str) -> Text {
+// Leaves out what would break out of a <bdi>, and reorder the text beyond it. `tidy_name` only
+// trims and cuts a name, so links and saves can still have these characters.
+fn without_direction_controls(name: Str) -> Text {
   var kept = ""
   for character in name.chars {
     match character {

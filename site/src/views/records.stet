@@ -2,7 +2,7 @@
 import extra/data_table
 import widgets/dialog
 import ../record_book { PastSummer }
-import ./result { RivalName }
+import ./result { Name }
 
 pub view Records(summers: List<PastSummer>, on.close) {
   live columns = [
@@ -33,8 +33,8 @@ pub view Records(summers: List<PastSummer>, on.close) {
         style.overflow-wrap="anywhere"
       >
         view cell(summer, field) {
-          if field == "against" and summer.against.cut_last(',') is (name, some(hearts)) {
-            <span><RivalName rival={:friend(name)}/> ",{hearts}"</span>
+          if field == "against" and summer.against_in_parts() is some((name, rest)) {
+            <span><Name text={name}/>{rest}</span>
           } else {
             "{@table.cell_text(summer, field)}"
           }

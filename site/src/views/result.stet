@@ -3,8 +3,12 @@ import ../rules/rival { Contest, Rival }
 import ../words { rival_name }
 
 // Without the <bdi>, a name that's written from right to left would reorder the scores beside it.
+pub view Name(text: Str) {
+  <bdi>{text}</bdi>
+}
+
 pub view RivalName(rival: Rival, is_first_word: Bool = false) {
-  <bdi>{rival_name(rival, is_first_word: is_first_word)}</bdi>
+  <Name text={rival_name(rival, is_first_word: is_first_word)}/>
 }
 
 pub view Result(contest: Contest) {
