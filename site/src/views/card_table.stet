@@ -9,29 +9,22 @@ import ../rules/weather { Card, Choice, Day }
 import ../words { long_date, occasion_name, signed, wish }
 import ./card { CardBack, CardFace }
 import ./marks { Hearts, OccasionIcon }
-import ./reach { focus_after_tap }
+import ./reach { tap_tracker }
 import ./result { RivalName }
 
 pub view CardTable(summer: Summer, rival: Rival, on.move: Move) {
-  // How far down the window the deck was tapped or clicked, if that's how today's card was turned.
-  var finger: F64? = none
-
-  task forget_finger {
-    restart on summer
-
-    if summer.stage is not :turned(_) { @finger = none }
-  }
-
-  fn turn(press: PointerEvent) {
-    // A key that presses the button makes no clicks.
-    @finger = if press.click_count > 0 { press.client_y } else { none }
-    on.move(:turn)
-  }
+  live taps = tap_tracker(summer)
 
   <section class="card-table" aria-label="Today's card">
     <Today summer={summer}/>
-    <div class="cards">
-      <Deck summer={summer} on.turn={turn(value)}/>
+    <div class="cards" on.mount={@taps.note_cards(element)}>
+      <Deck
+        summer={summer}
+        on.turn={
+          @taps.note_press(value)
+          on.move(:turn)
+        }
+      />
       <p class="cards-left">{count_line(cards_left(summer))}</p>
       <div class="face-up" aria-live="polite">
         if summer.card_showing() is some(card) {
@@ -50,8 +43,8 @@ pub view CardTable(summer: Summer, rival: Rival, on.move: Move) {
         role="group"
         aria-label="Your choice"
         tabindex="-1"
-        autofocus={@finger is none}
-        on.mount={if @finger is some(y) { focus_after_tap(element, y) }}
+        autofocus={@taps.allows_autofocus}
+        on.mount={@taps.focus_if_tapped(element)}
       >
         <Option summer={summer} card={card} choice={:accept} on.pick={on.move(:accept)}/>
         <Option summer={summer} card={card} choice={:umbrella} on.pick={on.move(:umbrella)}/>

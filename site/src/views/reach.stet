@@ -1,8 +1,14 @@
 // Brings the choices into view after the deck has been tapped or clicked. The browser's own
 // scrolling could put one under the finger, where a second tap would choose it.
 import browser
+import ../rules/summer { Summer }
 
+// A second tap may land this many pixels from the first. It's half of the 48 that's usually allowed
+// for a finger.
 const fingertip = 24
+
+// A choice's label, which is `.choice strong` in card_table.css, is about 44 pixels tall. This
+// leaves a little to spare.
 const label_height = 48
 
 // These are in pixels down the window.
@@ -32,17 +38,42 @@ fn distance_to_scroll(layout: Layout) -> Int {
 
 fn pixels(length: F64) -> Int { length.round().to_int() else panic("a length is finite") }
 
-pub fn focus_after_tap(choices: HTMLElement, finger: F64) {
-  cards = choices.previous_element_sibling else panic("the choices come after the cards")
-  box = choices.get_bounding_client_rect()
-  distance = distance_to_scroll(Layout {
-    finger: pixels(finger),
-    card_top: pixels(cards.get_bounding_client_rect().top),
-    choices_top: pixels(box.top),
-    choices_bottom: pixels(box.bottom),
-    window_bottom: pixels(window.inner_height),
-  })
+// The card table tells this of its cards, its choices and each press of the deck.
+pub helper tap_tracker(summer: Summer) {
+  var cards: HTMLElement? = none
 
-  choices.focus(prevent_scroll: true)
-  window.scroll_by(top: distance, behavior: :instant)
+  // How far down the window the deck was tapped or clicked, if that's how today's card was turned.
+  var finger: F64? = none
+
+  // After a key, the browser can focus the choices and scroll to them in its own way.
+  pub live allows_autofocus = @finger is none
+
+  task forget_finger {
+    restart on summer
+
+    if summer.stage is not :turned(_) { @finger = none }
+  }
+
+  pub fn note_cards(element: HTMLElement) { @cards = element }
+
+  pub fn note_press(press: PointerEvent) {
+    // A key that presses the button makes no clicks.
+    @finger = if press.click_count > 0 { press.client_y } else { none }
+  }
+
+  pub fn focus_if_tapped(choices: HTMLElement) {
+    tapped_at = @finger else return
+    cards_box = @cards?.get_bounding_client_rect() else panic("the deck was drawn to be tapped")
+    choices_box = choices.get_bounding_client_rect()
+    distance = distance_to_scroll(Layout {
+      finger: pixels(tapped_at),
+      card_top: pixels(cards_box.top),
+      choices_top: pixels(choices_box.top),
+      choices_bottom: pixels(choices_box.bottom),
+      window_bottom: pixels(window.inner_height),
+    })
+
+    choices.focus(prevent_scroll: true)
+    window.scroll_by(top: distance, behavior: :instant)
+  }
 }

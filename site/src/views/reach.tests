@@ -77,3 +77,11 @@ test "a card that's turned by a key has its choices scrolled wholly into view, e
   choices = tab.bounding_box(css(".choices"))
   expect tab.is_focused(css(".choices")) and choices.y >= 0.0 and choices.y + choices.height < 455.0
 }
+
+test "a choice's label fits the height that's allowed for it" {
+  tab = open_phone(anns_link, each(320, 1280), 450)
+  tab.tap("Take it on")
+  tab.press("t")
+  expect tab.bounding_boxes(css(".choice strong")).map(label => label.height <= F64(label_height))
+    == [true, true]
+}
