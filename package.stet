@@ -5,9 +5,9 @@ limits site
   may connect to self
 
   // The shuffle's seed is in storage. No view may read it there, or deal a deck of its own.
-  only site/src/play, site/src/past_deals may use Storage
-  only site/src/play may use site/src/past_deals.stet, site/src/rules/playthrough.Playthrough.replay
-  only site/src/play may use site/src/rules/playthrough.Playthrough.contest, site/src/rules/playthrough.Playthrough.answer
+  only site/src/play/ may use Storage
+  only site/src/play/playing may use site/src/play/past_deals.stet, site/src/rules/playthrough.Playthrough.replay
+  only site/src/play/playing may use site/src/rules/playthrough.Playthrough.contest, site/src/rules/playthrough.Playthrough.answer
   only site/src/rules/playthrough may use site/src/rules/game.stet
   only site/src/rules/game may use site/src/rules/deck.Deck.new
 

@@ -1,6 +1,6 @@
 import widgets/dialog
 import widgets/shortcuts
-import ./play
+import ./play/playing
 import ./scene/scene { Scene }
 import ./views/calendar { Calendar }
 import ./views/card_table { CardTable }
@@ -19,45 +19,49 @@ view Page() {
 
   <div
     class="page light"
-    on.keydown={if @keys.press(event, commands) is some(move) { play.make(move) }}
+    on.keydown={if @keys.press(event, commands) is some(move) { playing.make(move) }}
   >
     <Masthead
-      summer={play.summer}
-      past_summers={play.past_summers}
-      on.new_summer={await play.start_new_summer()}
+      summer={playing.summer}
+      past_summers={playing.past_summers}
+      on.new_summer={await playing.start_new_summer()}
     />
     <main>
-      <div class="scene-area"><Scene summer={play.summer}/></div>
+      <div class="scene-area"><Scene summer={playing.summer}/></div>
       <div class="table-area">
-        if play.summer.stage is :over(last_rain)
-            and play.contest is some(contest)
-            and play.link is some(link) {
+        if playing.summer.stage is :over(last_rain)
+            and playing.contest is some(contest)
+            and playing.link is some(link) {
           <Ending
             contest={contest}
             last_rain={last_rain}
-            name={play.name}
+            name={playing.name}
             link={link}
-            on.rename={play.rename(value)}
-            on.new_summer={await play.start_new_summer()}
-            on.retry={await play.retry_calendar()}
+            on.rename={playing.rename(value)}
+            on.new_summer={await playing.start_new_summer()}
+            on.retry={await playing.retry_calendar()}
           />
         } else {
-          <CardTable summer={play.summer} rival={play.rival} on.move={play.make(value)}/>
+          <CardTable summer={playing.summer} rival={playing.rival} on.move={playing.make(value)}/>
         }
       </div>
-      <div class="gauge-area"><Gauges summer={play.summer}/></div>
+      <div class="gauge-area"><Gauges summer={playing.summer}/></div>
       <div class="forecast-area">
-        if play.summer.stage is :over(last_rain) {
-          <RainChart summer={play.summer} last_rain={last_rain}/>
+        if playing.summer.stage is :over(last_rain) {
+          <RainChart summer={playing.summer} last_rain={last_rain}/>
         } else {
-          <Outlooks summer={play.summer}/>
+          <Outlooks summer={playing.summer}/>
         }
       </div>
-      <div class="ledger-area"><Ledger summer={play.summer}/></div>
-      <div class="calendar-area"><Calendar summer={play.summer}/></div>
-      <div class="packet-area"><Packets almanac={play.summer.almanac}/></div>
+      <div class="ledger-area"><Ledger summer={playing.summer}/></div>
+      <div class="calendar-area"><Calendar summer={playing.summer}/></div>
+      <div class="packet-area"><Packets almanac={playing.summer.almanac}/></div>
     </main>
-    <LinkDialog answer={play.answer} on.take_on={play.take_on()} on.close={play.close_answer()}/>
+    <LinkDialog
+      answer={playing.answer}
+      on.take_on={playing.take_on()}
+      on.close={playing.close_answer()}
+    />
     <dialog.ConfirmDialog/>
   </div>
 }

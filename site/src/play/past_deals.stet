@@ -1,8 +1,8 @@
 // Every deal of which this browser has turned a card. Each has a key of its own, which is read
 // whenever it's needed. So no tab can be behind, and a damaged save or record book loses none.
 import json
-import ./rules/past { Past }
-import ./rules/rival { Deal }
+import ../rules/past { Past }
+import ../rules/rival { Deal }
 
 // What storage has had no room for.
 var unsaved = Map<Deal, Past>()
@@ -16,10 +16,12 @@ fn stored(deal: Deal) -> Past {
   json.try_decode<Past>(text) else :seen
 }
 
-pub fn past_of(deal: Deal) -> Past { stored(deal).followed_by(@unsaved.get(deal) else :unseen) }
+internal fn past_of(deal: Deal) -> Past {
+  stored(deal).followed_by(@unsaved.get(deal) else :unseen)
+}
 
 // Returns whether it was stored. This also tries again with any that couldn't be before.
-pub fn note(deal: Deal, past: Past) -> Bool {
+internal fn note(deal: Deal, past: Past) -> Bool {
   @unsaved[deal] = past_of(deal).followed_by(past)
   for waiting in @unsaved.keys() {
     if save(waiting) { _ = @unsaved.swap_remove(waiting) }

@@ -3,11 +3,11 @@
 import json
 import random
 import test_tabs { css, open_tab }
-import ./helpers {
+import ../helpers {
   already_seen, anns_deal, bos_plan, deal_of, finished_game, link_from, open_game, open_saved,
   saved_in,
 }
-import ./rules/rival { Deal }
+import ../rules/rival { Deal }
 
 with test_tabs
 

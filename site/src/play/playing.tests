@@ -1,7 +1,7 @@
 import json
 import test_tabs { css }
-import ./helpers { accepted, game_on, open_game, usual_deal }
-import ./rules/playthrough { Move, Playthrough }
+import ../helpers { accepted, game_on, open_game, usual_deal }
+import ../rules/playthrough { Move, Playthrough }
 
 with test_tabs
 

@@ -4,91 +4,43 @@ import browser
 import router
 import storage
 import widgets/dialog
+import ../record_book { RecordBook }
+import ../rules/challenge { Challenge, tidy_name }
+import ../rules/past { Past }
+import ../rules/playthrough { Answer, Move, Playthrough }
+import ../rules/rival { Deal }
 import ./past_deals
-import ./record_book { RecordBook }
-import ./rules/challenge { Challenge, tidy_name }
-import ./rules/past { Past }
-import ./rules/playthrough { Answer, Move, Playthrough }
-import ./rules/rival { Deal }
-import ./rules/save { Save }
+import ./saving
+import ./seeds { new_seed, shuffled }
 
-const seed_count = 1_000_000_000
-
-// This is played whenever there's no save that can be read.
-var spare_game = shuffled(new_seed())
-
-// A slot that has failed to save no longer follows other tabs, so those that are read never write.
-// There's no notice if the book can't be written, since the save still has the summer.
-live saved = storage.slot("game", Save(@spare_game))
-live save_writer = storage.slot("game", Save(@spare_game))
+// As in saving.stet, the slot that's read never writes. There's no notice if the book can't be
+// written, since the save still has the summer.
 live record_book = storage.slot("records", RecordBook {})
 live book_writer = storage.slot("records", RecordBook {}, shows_notice: false)
 live name_slot = storage.slot<Text>("name", "")
 var origin = window.origin
 
-// What there was no room to save, and the stored game that it was played on from.
-data Unsaved { save: Save, follows: Playthrough? }
-var unsaved: Unsaved? = none
+live unfiled = saving.save.unfiled()
 
-live latest = @unsaved?.save else @saved.value
-live present = @latest.game()
-live unfiled = @latest.unfiled()
-
-pub live summer = @present.replay().summer
-pub live rival = @present.rival()
-pub live contest = if @summer.stage is :over(_) { @present.contest() } else { none }
+pub live summer = saving.game.replay().summer
+pub live rival = saving.game.rival()
+pub live contest = if @summer.stage is :over(_) { saving.game.contest() } else { none }
 pub live past_summers = with_summers(@record_book.value, @unfiled).summers
 pub live name = @name_slot.value
 
 // A link has the seeds in it, so there's none until the summer is over.
-pub live link = @present.challenge_from(tidy_name(@name)).map(it => "{@origin}/#{it.code()}")
+pub live link = saving.game.challenge_from(tidy_name(@name)).map(it => "{@origin}/#{it.code()}")
 
 pub fn rename(name: Str) { @name_slot.set(name) }
 
-fn new_seed() -> Int { Random.below(seed_count) }
-
-// The shuffle is always new, or a second try would know the order of the deck.
-fn shuffled(almanac_seed: Int) -> Playthrough {
-  Playthrough { almanac_seed, shuffle_seed: new_seed() }
-}
-
-// Once the spare has been played its cards can be seen, so it mustn't stand in again.
-task renew_spare_game {
-  run while (@unsaved is not none or @saved.found is not none)
-    and @present.shuffle_seed == @spare_game.shuffle_seed
-
-  @spare_game = shuffled(new_seed())
-}
-
-// The saved game wins, so unsaved moves are dropped once another tab has saved a different one.
-fn catch_up() {
-  @saved.read_again()
-  if @saved.found is some(found) and found.game() != @unsaved?.follows { @unsaved = none }
-}
-
-task follow_other_tabs {
-  restart on @saved.found
-
-  catch_up()
-}
-
-fn store(save: Save) {
-  @unsaved = none
-  if save == @saved.value { return }
-  @save_writer.set(save)
-  @saved.read_again()
-  if @save_writer.has_failed { @unsaved = Unsaved { save, follows: @saved.found?.game() } }
-}
-
 // This also saves whatever there was no room for before.
 fn change(make_change: fn(edit Playthrough)) {
-  catch_up()
-  var save = copy @latest, game = copy @present
+  saving.catch_up()
+  var save = copy saving.save, game = copy saving.game
   make_change(edit game)
   save.go_on_to(game)
   if was_recorded_early(game) { save.mark_filed(game) }
-  store(save)
-  if @unsaved is none { file_summers() }
+  if saving.store(save) { file_summers() }
 }
 
 // An earlier version could record a summer, and note it as finished, without saving its last moves.
@@ -114,9 +66,9 @@ fn file_summers() {
     @record_book.read_again()
     @book_writer.set(with_summers(@record_book.value, [game]))
     if @book_writer.has_failed or not past_deals.note(game.deal(), game.past()) { return }
-    var save = copy @latest
+    var save = copy saving.save
     save.mark_filed(game)
-    store(save)
+    saving.store(save)
   }
 }
 
@@ -127,23 +79,26 @@ task file_on_opening {
 // This covers a save from before deals were noted, as well as each move. A summer that's waiting to
 // be filed may not have been saved, so it isn't yet noted as finished.
 task note_present_deal {
-  restart on @present
+  restart on saving.game
 
-  _ = past_deals.note(@present.deal(), if @unfiled.has(@present) { :seen } else { @present.past() })
+  _ = past_deals.note(
+    saving.game.deal(),
+    if @unfiled.has(saving.game) { :seen } else { saving.game.past() },
+  )
 }
 
 pub fn make(move: Move) {
-  on_screen = copy @present
+  on_screen = copy saving.game
   change(it => it.add(move, on_screen))
 }
 
 pub fn start_new_summer() { await deal(new_seed()) }
 
-pub fn retry_calendar() { await deal(@present.almanac_seed) }
+pub fn retry_calendar() { await deal(saving.game.almanac_seed) }
 
 fn deal(almanac_seed: Int) {
   // Another tab may play on while the question is open, so this is taken before it's asked.
-  on_screen = copy @present
+  on_screen = copy saving.game
   if not await may_start_over() { return }
   next = shuffled(almanac_seed)
   change(it => it.start_over(next, on_screen))
@@ -168,8 +123,8 @@ fn past_of(deal: Deal) -> Past {
 
 fn answer_to(challenge: Challenge) -> Answer {
   // To a tab that has fallen behind, the deal that's being played would seem to have been given up.
-  if @present.answer(challenge, past_of(challenge.deal)) is not :offer(_) { catch_up() }
-  @present.answer(challenge, past_of(challenge.deal))
+  if saving.game.answer(challenge, past_of(challenge.deal)) is not :offer(_) { saving.catch_up() }
+  saving.game.answer(challenge, past_of(challenge.deal))
 }
 
 task open_link {
@@ -189,7 +144,7 @@ pub action take_on() {
 
   challenge = copy @opened else return
   close_answer()
-  on_screen = copy @present
+  on_screen = copy saving.game
   if answer_to(challenge) is :offer(_) {
     if not await may_start_over() { return }
     past = past_of(challenge.deal)

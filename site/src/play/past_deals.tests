@@ -1,5 +1,5 @@
 import test_tabs
-import ./helpers {
+import ../helpers {
   accepted, all_accepted, anns_deal, anns_deal_key, bos_plan, finished_game, noted_in, open_game,
   open_saved, planned,
 }
