@@ -1,5 +1,6 @@
 import widgets/dialog
 import widgets/shortcuts
+import ./play/filing
 import ./play/playing
 import ./scene/scene { Scene }
 import ./views/calendar { Calendar }
@@ -23,7 +24,7 @@ view Page() {
   >
     <Masthead
       summer={playing.summer}
-      past_summers={playing.past_summers}
+      past_summers={filing.past_summers}
       on.new_summer={await playing.start_new_summer()}
     />
     <main>

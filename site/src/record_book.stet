@@ -3,6 +3,7 @@ import fields
 import json { Json }
 import ./legend { storm_name }
 import ./rules/rival { Contest }
+import ./rules/summer { Storm, Summer }
 import ./words { rival_name, shown_name }
 
 // `against` is blank in the lines that were written before there were rivals. `id` stands for the
@@ -42,27 +43,33 @@ pub fn RecordBook.add(edit self, id: Str, contest: Contest) {
   }
 
   if @summers.any(line => line.id == id) { return }
-  @summers.push(PastSummer { ..line_for(contest, @summers.size + 1), id })
-}
-
-// Whether a line that has no id has this summer's figures.
-pub fn RecordBook.has_early_line(self, contest: Contest) -> Bool {
-  wanted = line_for(contest, 0)
-  @summers.any(line => line == PastSummer { ..wanted, number: line.number, against: line.against })
-}
-
-fn line_for(contest: Contest, number: Int) -> PastSummer {
-  summer = contest.mine
-  tally = summer.tally()
-  storm = summer.greatest_storm() else panic("all the rain has fallen by the end of a summer")
-  PastSummer {
-    number,
+  tally = contest.mine.tally()
+  storm = storm_of(contest.mine)
+  @summers.push(PastSummer {
+    number: @summers.size + 1,
     hearts: tally.hearts,
     failed_crops: tally.failed_crops,
-    storm: storm_name(summer, storm),
+    storm: storm_name(contest.mine, storm),
     storm_units: storm.units,
     against: against_for(contest),
-  }
+    id,
+  })
+}
+
+// Whether a line from before there were ids has this summer's figures.
+pub fn RecordBook.has_line_without_id(self, summer: Summer) -> Bool {
+  tally = summer.tally()
+  storm = storm_of(summer)
+  name = storm_name(summer, storm)
+  @summers.any(line => {
+    line.id is none
+      and (line.hearts, line.failed_crops) == (tally.hearts, tally.failed_crops)
+      and (line.storm, line.storm_units) == (name, storm.units)
+  })
+}
+
+fn storm_of(summer: Summer) -> Storm {
+  summer.greatest_storm() else panic("all the rain has fallen by the end of a summer")
 }
 
 // A line's rival is stored, and sorted, as one text: the name, a comma and the hearts.

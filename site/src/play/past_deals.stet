@@ -16,13 +16,12 @@ fn stored(deal: Deal) -> Past {
   json.try_decode<Past>(text) else :seen
 }
 
-internal fn past_of(deal: Deal) -> Past {
-  stored(deal).followed_by(@unsaved.get(deal) else :unseen)
-}
+// What's been noted of the deal, whether or not there was room to store it.
+internal fn noted(deal: Deal) -> Past { stored(deal).followed_by(@unsaved.get(deal) else :unseen) }
 
 // Returns whether it was stored. This also tries again with any that couldn't be before.
 internal fn note(deal: Deal, past: Past) -> Bool {
-  @unsaved[deal] = past_of(deal).followed_by(past)
+  @unsaved[deal] = noted(deal).followed_by(past)
   for waiting in @unsaved.keys() {
     if save(waiting) { _ = @unsaved.swap_remove(waiting) }
   }
@@ -31,6 +30,6 @@ internal fn note(deal: Deal, past: Past) -> Bool {
 }
 
 fn save(deal: Deal) -> Bool {
-  past = past_of(deal)
+  past = noted(deal)
   past == stored(deal) or Storage.set(:local, key_of(deal), json.encode(past))
 }
