@@ -6,10 +6,11 @@ limits site
 
   // The shuffle's seed is in storage. No view may read it there, or deal a deck of its own.
   only site/src/play/ may use Storage
+  only site/src/play/ may use site/src/play/saving.stet, site/src/play/seeds.stet
   only site/src/play/filing may use site/src/play/past_deals.stet
   only site/src/play/playing may use site/src/rules/playthrough.Playthrough.replay
   only site/src/play/playing, site/src/play/filing may use site/src/rules/playthrough.Playthrough.contest
-  only site/src/play/playing may use site/src/rules/playthrough.Playthrough.answer
+  only site/src/play/links may use site/src/rules/playthrough.Playthrough.answer
   only site/src/rules/playthrough may use site/src/rules/game.stet
   only site/src/rules/game may use site/src/rules/deck.Deck.new
 

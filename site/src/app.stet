@@ -1,7 +1,9 @@
 import widgets/dialog
 import widgets/shortcuts
 import ./play/filing
+import ./play/links
 import ./play/playing
+import ./play/starting_over { retry_calendar, start_new_summer }
 import ./scene/scene { Scene }
 import ./views/calendar { Calendar }
 import ./views/card_table { CardTable }
@@ -25,22 +27,22 @@ view Page() {
     <Masthead
       summer={playing.summer}
       past_summers={filing.past_summers}
-      on.new_summer={await playing.start_new_summer()}
+      on.new_summer={await start_new_summer()}
     />
     <main>
       <div class="scene-area"><Scene summer={playing.summer}/></div>
       <div class="table-area">
         if playing.summer.stage is :over(last_rain)
             and playing.contest is some(contest)
-            and playing.link is some(link) {
+            and links.link is some(link) {
           <Ending
             contest={contest}
             last_rain={last_rain}
-            name={playing.name}
+            name={links.name}
             link={link}
-            on.rename={playing.rename(value)}
-            on.new_summer={await playing.start_new_summer()}
-            on.retry={await playing.retry_calendar()}
+            on.rename={links.rename(value)}
+            on.new_summer={await start_new_summer()}
+            on.retry={await retry_calendar()}
           />
         } else {
           <CardTable summer={playing.summer} rival={playing.rival} on.move={playing.make(value)}/>
@@ -58,11 +60,7 @@ view Page() {
       <div class="calendar-area"><Calendar summer={playing.summer}/></div>
       <div class="packet-area"><Packets almanac={playing.summer.almanac}/></div>
     </main>
-    <LinkDialog
-      answer={playing.answer}
-      on.take_on={playing.take_on()}
-      on.close={playing.close_answer()}
-    />
+    <LinkDialog answer={links.answer} on.take_on={links.take_on()} on.close={links.close_answer()}/>
     <dialog.ConfirmDialog/>
   </div>
 }
