@@ -1,11 +1,22 @@
 import json
 import test_tabs { BrowserTab, css, open_tab }
 import ./helpers {
-  accepted, anns_deal, bos_plan, finished_game, friend_who_chose, link_from, open_game,
+  accepted, anns_deal, anns_link, bos_plan, finished_game, friend_who_chose, link_from, open_game,
 }
 import ./rules/playthrough { Playthrough }
 
 with test_tabs
+
+test "README.md's example plays as it says" {
+  tab = open_tab(anns_link)
+  expect tab.is_visible("Ann challenges you to their summer")
+  for step in ["Take it on", "Turn a card"] { tab.click(step) }
+  expect tab.name_of(css(".face")) == "Shower, +2 water"
+  expect tab.texts(css(".needle")) == ["12", "12", "12", "12"]
+  tab.click("Umbrella up")
+  expect tab.is_visible("The cloud slinks back into the deck, and it's carrying 3 now.")
+  expect tab.texts(css(".needle")) == ["11", "11", "11", "11"]
+}
 
 test "the keys play a day, and do nothing out of turn" {
   tab = open_game()
